@@ -1,0 +1,18 @@
+# Notes
+
+## Open questions
+- **What is an answer whose ends are equal?** It has no direction. It's called an allowance, with no
+  room to vary, since a part of exactly that size works and nothing has to be adjusted.
+- **Should a product be solved when its known factor touches zero?** Some of those have an answer,
+  as `[-1, 2] × x = [-2, 4]` has `[2, 2]`, but in general there may be many or none. Solving is a
+  division, so all of them are refused.
+
+## Rules that must always hold
+1. Nothing is ever rounded, and no number is too large.
+2. Any addition can be undone: every interval has an opposite, and the two add up to zero.
+3. If I put a solution back into my sum or product, I get exactly my target.
+4. An answer is called an adjustment if its ends are reversed, and an allowance if they aren't.
+5. A part within its allowance never takes my assembly out of tolerance, and an adjustment always
+   has a setting that brings it in.
+6. Division is refused if the divisor touches zero, whichever way it runs, and never otherwise.
+7. A meet is the largest interval inside both, and a join is the smallest that includes both.
