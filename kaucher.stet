@@ -5,3 +5,4 @@ pub module
 import ./src/fraction
 
 pub type Fraction = fraction.Fraction
+pub type NotAFraction = fraction.NotAFraction

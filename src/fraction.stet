@@ -1,5 +1,7 @@
 // Exact fractions of any size, which are the ends of intervals.
 
+part fraction_text
+
 import big { Integer }
 
 // A fraction is kept in lowest terms with a positive denominator, so that `==` compares values.
@@ -26,12 +28,14 @@ pub fn Fraction.from_big_ratio(numerator: Integer, denominator: Integer) -> Frac
 // The denominator has to be positive.
 fn in_lowest_terms(numerator: Integer, denominator: Integer) -> Fraction {
   common = numerator.magnitude.gcd(denominator.magnitude).to_integer()
-  Fraction { numerator: cancel(numerator, common), denominator: cancel(denominator, common) }
+  Fraction {
+    numerator: divide(numerator, common).quotient,
+    denominator: divide(denominator, common).quotient,
+  }
 }
 
-fn cancel(number: Integer, factor: Integer) -> Integer {
-  division = number.div_rem_floor(factor) else panic("a denominator's factor isn't zero")
-  division.quotient
+fn divide(number: Integer, divisor: Integer) -> big.Division {
+  number.div_rem_floor(divisor) else panic("the divisor is never zero")
 }
 
 // Returns -1, 0 or 1, as this fraction is negative, zero or positive.

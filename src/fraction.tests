@@ -44,3 +44,59 @@ test "arithmetic and order follow the school formulas" (a: Small, b: Small) {
   expect (x == y) == (left == right)
   expect x.sign() == a.top.sign()
 }
+
+test "whole numbers, decimals and ratios are read exactly" {
+  expect Fraction.parse("12") == ratio(12, 1)
+  expect Fraction.parse("12.") == ratio(12, 1)
+  expect Fraction.parse(" -0.050 ") == ratio(-1, 20)
+  expect Fraction.parse("+.005") == ratio(1, 200)
+  expect Fraction.parse("-6/16") == ratio(-3, 8)
+  expect Fraction.parse("-0") == ratio(0, 1)
+  expect Fraction.parse("0.1").add(Fraction.parse("0.2")) == Fraction.parse("0.3")
+}
+
+test "other text is refused" {
+  text = each(
+    "",
+    "-",
+    ".",
+    "1/0",
+    "1/",
+    "/2",
+    "1/-2",
+    "1/2/3",
+    "0.5/2",
+    "1 1/2",
+    "1.2.3",
+    "1,5",
+    "--1",
+    "-+1",
+    "+-1",
+    "++1",
+    ".-5",
+    "1e3",
+    "inf",
+    "½",
+  )
+  expect Fraction.parse(text) fails NotAFraction { .. }
+}
+
+test "a fraction prints as a decimal only if that's exact" {
+  expect "{ratio(0, 1)}" == "0"
+  expect "{ratio(-100, 1)}" == "-100"
+  expect "{ratio(-1, 20)}" == "-0.05"
+  expect "{ratio(1, 1024)}" == "0.0009765625"
+  expect "{ratio(201, 2)}" == "100.5"
+  expect "{ratio(-1, 30)}" == "-1/30"
+}
+
+test "a printed fraction reads back the same" (top: Integer, bottom: Integer, places: u8) {
+  denominator = each(bottom, power_of_ten(places))
+  fraction = Fraction.from_big_ratio(top, denominator) else return
+  expect Fraction.parse("{fraction}") == fraction
+}
+
+test "a number with thousands of digits is read and printed in full" {
+  text = "0." + "0".repeat(6000) + "1"
+  expect "{Fraction.parse(text)}" == text
+}
