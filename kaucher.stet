@@ -3,6 +3,8 @@
 pub module
 
 import ./src/fraction
+import ./src/interval
 
 pub type Fraction = fraction.Fraction
 pub type NotAFraction = fraction.NotAFraction
+pub type Interval = interval.Interval

@@ -1,0 +1,59 @@
+// Intervals whose ends may be reversed, and Kaucher's arithmetic on them.
+
+import ./fraction { Fraction }
+
+// An interval that runs forward, such as [1, 2], is a quantity that varies freely between its ends.
+// One that's reversed, such as [2, 1], is a quantity that can be adjusted to any value between
+// them.
+pub data Interval { start: Fraction, end: Fraction }
+
+pub fn Interval.new(start: Fraction, end: Fraction) -> Interval { Interval { start, end } }
+
+pub fn Interval.from_ints(start: Int, end: Int) -> Interval {
+  Interval(Fraction.from_int(start), Fraction.from_int(end))
+}
+
+pub fn Interval.point(value: Fraction) -> Interval { Interval(value, value) }
+
+// Returns center ± radius, which is reversed if the radius is negative.
+pub fn Interval.around(center: Fraction, radius: Fraction) -> Interval {
+  Interval(center.sub(radius), center.add(radius))
+}
+
+// A point isn't reversed.
+pub fn Interval.is_reversed(self) -> Bool { not @start.is_at_most(@end) }
+
+// Returns the smaller end.
+pub fn Interval.low(self) -> Fraction { @start.min(@end) }
+
+// Returns the larger end.
+pub fn Interval.high(self) -> Fraction { @start.max(@end) }
+
+// Swaps the ends, which turns a variation into an adjustment and back. Kaucher calls it the dual.
+pub fn Interval.flip(self) -> Interval { Interval(@end, @start) }
+
+// Returns the same ends, with the smaller one first.
+pub fn Interval.forward(self) -> Interval { Interval(@low(), @high()) }
+
+// Whether a number is at or between the ends, whichever way they run.
+pub fn Interval.touches(self, number: Fraction) -> Bool {
+  @low().is_at_most(number) and number.is_at_most(@high())
+}
+
+// Whether `inner` starts no earlier and ends no later. For forward intervals, that makes it a
+// subset. Among reversed ones, the wider adjustment is the inner one, since it meets more
+// requirements.
+pub fn Interval.includes(self, inner: Interval) -> Bool {
+  @start.is_at_most(inner.start) and inner.end.is_at_most(@end)
+}
+
+// Returns the largest interval that both include. If two forward intervals don't overlap, that's
+// the gap between them, reversed.
+pub fn Interval.meet(self, other: Interval) -> Interval {
+  Interval(@start.max(other.start), @end.min(other.end))
+}
+
+// Returns the smallest interval that includes both.
+pub fn Interval.join(self, other: Interval) -> Interval {
+  Interval(@start.min(other.start), @end.max(other.end))
+}

@@ -1,0 +1,50 @@
+import ./samples { small_intervals }
+
+fn span(start: Int, end: Int) -> Interval { Interval.from_ints(start, end) }
+
+test "flipping reverses an interval, unless it's a point" {
+  expect span(1, 2).flip() == span(2, 1) and span(2, 1).flip() == span(1, 2)
+  expect span(2, 1).is_reversed()
+  expect not span(1, 2).is_reversed() and not span(1, 1).is_reversed()
+}
+
+test "a negative radius makes a reversed interval" {
+  ten = Fraction.from_int(10)
+  expect Interval.around(ten, Fraction.from_int(1)) == span(9, 11)
+  expect Interval.around(ten, Fraction.from_int(0)) == Interval.point(ten)
+  expect Interval.around(ten, Fraction.from_int(-1)) == span(11, 9)
+}
+
+test "an interval touches the same numbers in either direction" {
+  interval = each(span(1, 3), span(3, 1))
+  number = each(0..=4)
+  expect interval.forward() == span(1, 3)
+  expect interval.touches(Fraction.from_int(number)) == (1 <= number <= 3)
+}
+
+test "inclusion carries on through a point to reversed intervals" {
+  shrinking = [span(0, 4), span(1, 4), span(1, 3), span(2, 2), span(3, 1), span(4, 0)]
+  for i, outer in shrinking {
+    for j, inner in shrinking { expect outer.includes(inner) == (i <= j) }
+  }
+
+  expect not span(0, 2).includes(span(1, 3)) and not span(1, 3).includes(span(0, 2))
+}
+
+test "intervals that don't overlap meet in their gap, reversed" {
+  expect span(1, 4).meet(span(3, 6)) == span(3, 4)
+  expect span(1, 2).meet(span(5, 6)) == span(5, 2)
+  expect span(1, 2).join(span(5, 6)) == span(1, 6)
+}
+
+test "a meet is the largest interval inside both, and a join is the smallest around both" {
+  intervals = small_intervals(2)
+  for a in intervals {
+    for b in intervals {
+      for c in intervals {
+        expect a.meet(b).includes(c) == (a.includes(c) and b.includes(c))
+        expect c.includes(a.join(b)) == (c.includes(a) and c.includes(b))
+      }
+    }
+  }
+}

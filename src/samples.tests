@@ -1,0 +1,25 @@
+// Intervals for the tests to share.
+
+import big { Integer }
+import ./fraction { Fraction }
+import ./interval { Interval }
+
+// Every interval with whole ends from -reach to reach, which has each mix of signs and directions.
+pub fn small_intervals(reach: Int) -> List<Interval> {
+  var intervals = List<Interval>()
+  for start in -reach..=reach {
+    for end in -reach..=reach { intervals.push(Interval.from_ints(start, end)) }
+  }
+
+  intervals
+}
+
+// A generated Fraction is seldom in lowest terms, so tests generate these and reduce them.
+pub data Ratio { top: Integer, bottom: Integer } where not bottom.is_zero()
+pub data Sample { start: Ratio, end: Ratio }
+
+fn Ratio.fraction(self) -> Fraction {
+  Fraction.from_big_ratio(@top, @bottom) else panic("the bottom isn't zero")
+}
+
+pub fn Sample.interval(self) -> Interval { Interval(@start.fraction(), @end.fraction()) }
