@@ -8,3 +8,4 @@ import ./src/interval
 pub type Fraction = fraction.Fraction
 pub type NotAFraction = fraction.NotAFraction
 pub type Interval = interval.Interval
+pub type NotAnInterval = interval.NotAnInterval

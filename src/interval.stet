@@ -1,5 +1,7 @@
 // Intervals whose ends may be reversed, and Kaucher's arithmetic on them.
 
+part interval_text
+
 import ./fraction { Fraction }
 
 // An interval that runs forward, such as [1, 2], is a quantity that varies freely between its ends.

@@ -1,4 +1,4 @@
-import ./samples { small_intervals }
+import ./samples { Sample, small_intervals }
 
 fn span(start: Int, end: Int) -> Interval { Interval.from_ints(start, end) }
 
@@ -47,4 +47,21 @@ test "a meet is the largest interval inside both, and a join is the smallest aro
       }
     }
   }
+}
+
+test "an interval is read from its ends, from a tolerance or from a point" {
+  expect Interval.parse(each("[9, 11]", " [ 9,22/2 ] ", "10 ± 1", "10+/-1")) == span(9, 11)
+  expect Interval.parse("[11, -9]") == span(11, -9)
+  expect Interval.parse(each("-3", "-3 ± 0")) == span(-3, -3)
+  expect "{Interval.parse("1/3 +/- 1/6")}" == "[1/6, 0.5]"
+}
+
+test "other text is refused" {
+  text = each("", "[]", "[1]", "[1, 2", "1, 2]", "[1, 2, 3]", "[1, 1/0]", "± 1", "1 ±", "1 ± -1")
+  expect Interval.parse(text) fails NotAnInterval { .. }
+}
+
+test "a printed interval reads back the same" (sample: Sample) {
+  interval = sample.interval()
+  expect Interval.parse("{interval}") == interval
 }
