@@ -59,3 +59,27 @@ pub fn Interval.meet(self, other: Interval) -> Interval {
 pub fn Interval.join(self, other: Interval) -> Interval {
   Interval(@start.min(other.start), @end.max(other.end))
 }
+
+pub fn Interval.add(self, other: Interval) -> Interval {
+  Interval(@start.add(other.start), @end.add(other.end))
+}
+
+// Adds up a stack of parts. The sum of none is [0, 0].
+pub fn Interval.sum(parts: [Interval]) -> Interval {
+  var total = Interval.from_ints(0, 0)
+  for part in parts { total = total.add(part) }
+  total
+}
+
+// Returns the additive inverse, which undoes adding this interval: [1, 2] gives [-1, -2].
+pub fn Interval.opposite(self) -> Interval { Interval(@start.neg(), @end.neg()) }
+
+// Returns this interval times -1, which keeps its direction: [1, 2] gives [-2, -1].
+pub fn Interval.neg(self) -> Interval { @opposite().flip() }
+
+// This is ordinary interval subtraction, in which the two variations add up, as they do in the
+// clearance between a hole and a pin. To undo an addition, add the `opposite`.
+pub fn Interval.sub(self, other: Interval) -> Interval { @add(other.neg()) }
+
+// Returns end - start, which is negative if the interval is reversed.
+pub fn Interval.width(self) -> Fraction { @end.sub(@start) }

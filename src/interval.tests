@@ -65,3 +65,21 @@ test "a printed interval reads back the same" (sample: Sample) {
   interval = sample.interval()
   expect Interval.parse("{interval}") == interval
 }
+
+test "variations add up, and an adjustment takes some of them back" {
+  expect Interval.sum([]) == span(0, 0)
+  expect Interval.sum([span(9, 11), span(18, 22)]) == span(27, 33)
+  expect Interval.sum([span(9, 11), span(18, 22), span(5, 1)]) == span(32, 34)
+  expect span(5, 1).width() == Fraction.from_int(-4)
+}
+
+test "ordinary subtraction widens, where the opposite cancels" {
+  part = span(1, 2)
+  expect part.neg() == span(-2, -1) and part.sub(part) == span(-1, 1)
+  expect part.opposite() == span(-1, -2) and part.add(part.opposite()) == span(0, 0)
+}
+
+test "any addition can be undone" (first: Sample, second: Sample) {
+  (a, b) = (first.interval(), second.interval())
+  expect a.add(b).add(b.opposite()) == a
+}
