@@ -83,3 +83,45 @@ pub fn Interval.sub(self, other: Interval) -> Interval { @add(other.neg()) }
 
 // Returns end - start, which is negative if the interval is reversed.
 pub fn Interval.width(self) -> Fraction { @end.sub(@start) }
+
+// Where an interval lies about zero. One that has an end on each side either rises or falls through
+// it. An end that is zero goes with the other end.
+type Signs = positive | negative | rising | falling
+
+fn Interval.signs(self) -> Signs {
+  match (@start.sign(), @end.sign()) {
+    (-1, 1) => :rising
+    (1, -1) => :falling
+    (-1, _) | (_, -1) => :negative
+    else => :positive
+  }
+}
+
+// Returns Kaucher's product. For forward intervals, that's the range of their numbers' products.
+pub fn Interval.mul(self, other: Interval) -> Interval {
+  Interval { start: a, end: b } = self
+  Interval { start: c, end: d } = other
+
+  match (@signs(), other.signs()) {
+    (:positive, :positive) => Interval(a.mul(c), b.mul(d))
+    (:positive, :negative) => Interval(b.mul(c), a.mul(d))
+    (:positive, :rising) => Interval(b.mul(c), b.mul(d))
+    (:positive, :falling) => Interval(a.mul(c), a.mul(d))
+
+    (:negative, :positive) => Interval(a.mul(d), b.mul(c))
+    (:negative, :negative) => Interval(b.mul(d), a.mul(c))
+    (:negative, :rising) => Interval(a.mul(d), a.mul(c))
+    (:negative, :falling) => Interval(b.mul(d), b.mul(c))
+
+    (:rising, :positive) => Interval(a.mul(d), b.mul(d))
+    (:rising, :negative) => Interval(b.mul(c), a.mul(c))
+    (:rising, :rising) => Interval(a.mul(d).min(b.mul(c)), a.mul(c).max(b.mul(d)))
+
+    (:falling, :positive) => Interval(a.mul(c), b.mul(c))
+    (:falling, :negative) => Interval(b.mul(d), a.mul(d))
+    (:falling, :falling) => Interval(a.mul(c).max(b.mul(d)), a.mul(d).min(b.mul(c)))
+
+    // One factor can be adjusted to zero, which cancels all of the other's variation.
+    (:rising, :falling) | (:falling, :rising) => Interval.from_ints(0, 0)
+  }
+}

@@ -83,3 +83,55 @@ test "any addition can be undone" (first: Sample, second: Sample) {
   (a, b) = (first.interval(), second.interval())
   expect a.add(b).add(b.opposite()) == a
 }
+
+test "products of each kind" {
+  expect span(2, 3).mul(span(-1, 4)) == span(-3, 12)
+  expect span(2, 3).mul(span(6, 4)) == span(12, 12)
+  expect span(-1, 2).mul(span(-5, 3)) == span(-10, 6)
+  expect span(2, -1).mul(span(3, -5)) == span(6, -10)
+  expect span(-1, 2).mul(span(3, -5)) == span(0, 0)
+}
+
+// This model is the definition of a product, with no table of signs: take the product of each pair
+// of numbers, and then join those over a factor that varies, and meet them over one that's
+// adjusted.
+fn model_product(x: (Int, Int), y: (Int, Int)) -> (Int, Int) {
+  sweep(x, i => sweep(y, j => (i * j, i * j)))
+}
+
+// Whole numbers are enough, since a product's extremes are at an end or at zero.
+fn sweep(ends: (Int, Int), at: fn(Int) -> (Int, Int)) -> (Int, Int) {
+  (from, to) = ends
+  var swept = at(from)
+  for number in min(from, to)..=max(from, to) {
+    (start, end) = at(number)
+    swept = if from <= to {
+      (min(swept.0, start), max(swept.1, end))
+    } else {
+      (max(swept.0, start), min(swept.1, end))
+    }
+  }
+
+  swept
+}
+
+test "every small product agrees with the definition" {
+  (a, b) = (each(-4..=4), each(-4..=4))
+  for c in -4..=4 {
+    for d in -4..=4 {
+      (start, end) = model_product((a, b), (c, d))
+      expect span(a, b).mul(span(c, d)) == span(start, end)
+    }
+  }
+}
+
+test "factors can be swapped, regrouped and flipped" (
+  first: Sample,
+  second: Sample,
+  third: Sample,
+) {
+  (a, b, c) = (first.interval(), second.interval(), third.interval())
+  expect a.mul(b) == b.mul(a)
+  expect a.mul(b).mul(c) == a.mul(b.mul(c))
+  expect a.mul(b).flip() == a.flip().mul(b.flip())
+}
