@@ -9,3 +9,4 @@ pub type Fraction = fraction.Fraction
 pub type NotAFraction = fraction.NotAFraction
 pub type Interval = interval.Interval
 pub type NotAnInterval = interval.NotAnInterval
+pub type TouchesZero = interval.TouchesZero

@@ -125,3 +125,24 @@ pub fn Interval.mul(self, other: Interval) -> Interval {
     (:rising, :falling) | (:falling, :rising) => Interval.from_ints(0, 0)
   }
 }
+
+// A divisor has zero at or between its ends.
+pub data TouchesZero { divisor: Interval }
+
+TouchesZero is Shown {
+  fn text(self) -> LogLine { "can't divide by {@divisor}, which touches zero" }
+}
+
+// Returns the multiplicative inverse, which undoes multiplying by this interval: [2, 4] gives
+// [1/2, 1/4].
+pub fn Interval.inverse(self) -> Interval fails TouchesZero {
+  if @touches(Fraction.from_int(0)) { fail TouchesZero { divisor: self } }
+  (some(start), some(end)) = (@start.inverse(), @end.inverse()) else panic("neither end is zero")
+  Interval { start, end }
+}
+
+// This is ordinary interval division, in which the two variations compound. To undo a
+// multiplication, multiply by the `inverse`.
+pub fn Interval.div(self, divisor: Interval) -> Interval fails TouchesZero {
+  @mul(divisor.inverse().flip())
+}

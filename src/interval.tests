@@ -135,3 +135,23 @@ test "factors can be swapped, regrouped and flipped" (
   expect a.mul(b).mul(c) == a.mul(b.mul(c))
   expect a.mul(b).flip() == a.flip().mul(b.flip())
 }
+
+test "ordinary division widens, where the inverse cancels" {
+  part = span(2, 4)
+  expect part.div(part) == Interval.parse("[1/2, 2]")
+  expect part.inverse() == Interval.parse("[1/2, 1/4]")
+  expect span(-8, 4).div(span(-4, -2)) == span(-2, 4)
+}
+
+test "division is refused just when the divisor touches zero, whichever way it runs" {
+  (start, end) = (each(-3..=3), each(-3..=3))
+  divisor = span(start, end)
+  dividend = each(span(0, 0), span(1, 2))
+  if start * end <= 0 {
+    expect divisor.inverse() fails TouchesZero { .. }
+    expect dividend.div(divisor) fails TouchesZero { .. }
+  } else {
+    expect divisor.mul(divisor.inverse()) == span(1, 1)
+    expect dividend.div(divisor).mul(divisor.flip()) == dividend
+  }
+}
