@@ -1,4 +1,9 @@
-// Kaucher intervals: ranges with exact fractional ends, which may be reversed.
+// Kaucher intervals: ranges with exact fractional ends, which may be reversed. That lets a sum or a
+// product be solved exactly, for the variation that's allowed or the adjustment that's needed.
+//
+//     known = Interval.parse("30 ± 0.3")
+//     solve_sum(known, Interval.parse("50 ± 0.5"))  // :allowance([19.8, 20.2])
+//     solve_sum(known, Interval.parse("50 ± 0.1"))  // :adjustment([20.2, 19.8])
 
 pub module
 
@@ -10,3 +15,40 @@ pub type NotAFraction = fraction.NotAFraction
 pub type Interval = interval.Interval
 pub type NotAnInterval = interval.NotAnInterval
 pub type TouchesZero = interval.TouchesZero
+
+// What the unknown part has to be. If the known part and the target both run forward:
+// - With an allowance, the part may have any value between the ends, whatever the known part is.
+// - With an adjustment, no one value suits every known part. The part has to be set once the known
+//   one is measured, and has to be able to reach each value between the ends.
+pub type Solution = allowance(Interval) | adjustment(Interval)
+
+Solution is Shown {
+  fn text(self) -> Text {
+    match self {
+      :allowance(range) => "may vary from {range.low()} to {range.high()}"
+      :adjustment(range) => "must be adjustable from {range.low()} to {range.high()}"
+    }
+  }
+}
+
+// Returns the interval to put back into the equation. An adjustment's is reversed.
+pub fn Solution.interval(self) -> Interval {
+  match self {
+    :allowance(range) | :adjustment(range) => range
+  }
+}
+
+fn name_by_direction(unknown: Interval) -> Solution {
+  if unknown.is_reversed() { :adjustment(unknown) } else { :allowance(unknown) }
+}
+
+// Solves known + x = target. There's always exactly one answer.
+pub fn solve_sum(known: Interval, target: Interval) -> Solution {
+  name_by_direction(target.add(known.opposite()))
+}
+
+// Solves known × x = target. It fails if `known` touches zero, since there may then be many answers
+// or none. Otherwise there's exactly one.
+pub fn solve_product(known: Interval, target: Interval) -> Solution fails TouchesZero {
+  name_by_direction(target.mul(known.inverse()))
+}

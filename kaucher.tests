@@ -1,0 +1,96 @@
+import ./src/samples { Sample, small_intervals }
+
+test "what's left of a tolerance is an allowance" {
+  solution = solve_sum(Interval.parse("30 ± 0.3"), Interval.parse("50 ± 0.5"))
+  expect solution == :allowance(Interval.parse("[19.8, 20.2]"))
+  expect "{solution}" == "may vary from 19.8 to 20.2"
+}
+
+test "a tolerance that's overspent needs an adjustment" {
+  solution = solve_sum(Interval.parse("30 ± 0.3"), Interval.parse("50 ± 0.1"))
+  expect solution == :adjustment(Interval.parse("[20.2, 19.8]"))
+  expect "{solution}" == "must be adjustable from 19.8 to 20.2"
+}
+
+test "a tolerance that's exactly spent is an allowance, and any more is an adjustment" {
+  known = Interval.parse("1 ± 0.1").add(Interval.parse("2 ± 0.2"))
+  expect solve_sum(known, Interval.parse("5 ± 0.3")) == :allowance(Interval.parse("2"))
+  expect solve_sum(known, Interval.parse("5 ± 0.2{"9".repeat(50)}")) is :adjustment(_)
+}
+
+test "a product is solved for an allowance or an adjustment" {
+  known = Interval.from_ints(2, 3)
+  expect solve_product(known, Interval.from_ints(6, 10)) == :allowance(Interval.parse("[3, 10/3]"))
+  expect solve_product(known, Interval.from_ints(6, 6)) == :adjustment(Interval.from_ints(3, 2))
+  expect solve_product(known.neg(), Interval.from_ints(-3, 6))
+    == :allowance(Interval.from_ints(-2, 1))
+}
+
+test "a known factor that touches zero is refused, and the failure names it" {
+  known = Interval.parse(each("0", "[0, 1]", "[1, 0]", "[-1, 0]", "[0, -1]", "[-1, 2]", "[2, -1]"))
+  message = "{solve_product(known, Interval.from_ints(-2, 4))}" catch e { "{e}" }
+  expect message == "can't divide by \"{known}\", which touches zero"
+}
+
+test "putting a solution back gives exactly the target" (first: Sample, second: Sample) {
+  (known, target) = (first.interval(), second.interval())
+  expect known.add(solve_sum(known, target).interval()) == target
+  if known.touches(Fraction.from_int(0)) { return }
+  expect known.mul(solve_product(known, target).interval()) == target
+}
+
+// The rest checks what an answer means on the bench, with single numbers and no interval
+// arithmetic.
+
+type Operation = sum | product
+
+fn Operation.apply(self, a: Fraction, b: Fraction) -> Fraction {
+  match self {
+    :sum => a.add(b)
+    :product => a.mul(b)
+  }
+}
+
+fn Operation.undo(self, total: Fraction, part: Fraction) -> Fraction {
+  match self {
+    :sum => total.sub(part)
+    :product => total.div(part) else panic("the part isn't zero")
+  }
+}
+
+test "an allowance has just the parts that always fit, and an adjustment has a setting that fits" {
+  operation = each(Operation.all)
+  forward = small_intervals(3).filter(range => not range.is_reversed())
+  known = each(forward)
+  if operation is :product and known.touches(Fraction.from_int(0)) { return }
+
+  // Every answer's ends are sixths, from -6 to 6.
+  sizes = List.filled_by(85, i => i - 42).filter_map(sixths => Fraction.from_ratio(sixths, 6))
+  measurements = sizes.filter(size => known.touches(size))
+
+  for target in forward {
+    always_fit = sizes.filter(
+      size => measurements.all(measured => target.touches(operation.apply(measured, size)))
+    )
+    solution = if operation is :sum {
+      solve_sum(known, target)
+    } else {
+      solve_product(known, target)
+    }
+
+    offered = sizes.filter(size => solution.interval().touches(size))
+
+    match solution {
+      :allowance(_) => expect offered == always_fit
+      :adjustment(_) => {
+        expect always_fit.is_empty()
+        for measured in measurements {
+          // The settings that fit may all lie between two sixths, so try the exact one too.
+          exact = operation.undo(target.start, measured)
+          settings = if solution.interval().touches(exact) { [exact] + offered } else { offered }
+          expect settings.any(setting => target.touches(operation.apply(measured, setting)))
+        }
+      }
+    }
+  }
+}
