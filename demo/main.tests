@@ -1,0 +1,20 @@
+import system { FakeLog, FakeStdout }
+
+test "the demo sizes a spacer and a gain" {
+  var stdout = FakeStdout.new()
+  code = with Console = edit stdout, Log = FakeLog.new() { main() }
+  expect code == 0
+  expect stdout.out.utf8_lossy() == """
+    Two bearings and a gear stack up to [47.71, 48.05] mm.
+    For a total of [49.75, 50.25], the spacer may vary from 2.04 to 2.2.
+      Ordinary subtraction says [1.7, 2.54], which totals [49.41, 50.59].
+    For a total of [49.95, 50.05], the spacer must be adjustable from 2 to 2.24.
+      Putting [2.24, 2] back gives [49.95, 50.05].
+      If a stack measures 47.9, set its spacer within [2.05, 2.15].
+
+    From [0.3, 0.3125] V to [2.85, 3.15] V, the gain may vary from 9.5 to 10.08.
+    From [0.24, 0.36] V to [2.85, 3.15] V, the gain must be adjustable from 8.75 to 11.875.
+    From [0, 0.3] V to [2.85, 3.15] V: can't divide by "[0, 0.3]", which touches zero.
+
+    """
+}
