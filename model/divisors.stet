@@ -1,0 +1,84 @@
+// Enough number theory to show that each fraction has just one form in lowest terms.
+
+// Euclid's greatest common divisor.
+pub spec fn gcd(a: Int, b: Int) -> Int {
+  require b >= 0
+  decreases b
+  claim result >= 0 and (result == 0) == (a == 0 and b == 0)
+
+  if b == 0 { max(a, -a) } else { gcd(b, a.floor_mod(b)) }
+}
+
+pub spec data Pair { x: Int, y: Int }
+
+// Bézout's identity: the gcd is a sum of multiples of the two numbers.
+spec fn bezout(a: Int, b: Int) -> Pair {
+  require b >= 0
+  decreases b
+  claim result.x * a + result.y * b == gcd(a, b)
+
+  if b == 0 {
+    return Pair { x: if a < 0 { -1 } else { 1 }, y: 0 }
+  }
+
+  next = bezout(b, a.floor_mod(b))
+  Pair { x: next.y, y: next.x - a.floor_div(b) * next.y }
+}
+
+// What's left of each number once the gcd is divided out.
+pub spec fn cofactors(a: Int, b: Int) -> Pair {
+  require b >= 0
+  decreases b
+  claim result.x * gcd(a, b) == a and result.y * gcd(a, b) == b
+
+  if b == 0 {
+    return Pair { x: if a < 0 { -1 } else { 1 }, y: 0 }
+  }
+
+  next = cofactors(b, a.floor_mod(b))
+  Pair { x: a.floor_div(b) * next.x + next.y, y: next.x }
+}
+
+proof fn coprime_by_bezout(a: Int, b: Int, x: Int, y: Int) {
+  require b >= 0, x * a + y * b == 1
+  claim gcd(a, b) == 1
+
+  rest = cofactors(a, b)
+  prove (x * rest.x + y * rest.y) * gcd(a, b) == 1
+}
+
+pub proof fn cofactors_are_coprime(a: Int, b: Int) {
+  require b > 0
+
+  spec rest = cofactors(a, b)
+  claim rest.y > 0 and gcd(rest.x, rest.y) == 1
+
+  weights = bezout(a, b)
+  prove (weights.x * rest.x + weights.y * rest.y) * gcd(a, b) == gcd(a, b)
+  coprime_by_bezout(rest.x, rest.y, weights.x, weights.y)
+}
+
+pub proof fn negation_stays_coprime(a: Int, b: Int) {
+  require b > 0, gcd(a, b) == 1
+  claim gcd(-a, b) == 1
+
+  weights = bezout(a, b)
+  coprime_by_bezout(-a, b, -weights.x, weights.y)
+}
+
+// If a/b is in lowest terms and equals c/d, then d is a multiple of b.
+proof fn lowest_denominator_is_least(a: Int, b: Int, c: Int, d: Int) {
+  require b > 0, d > 0, gcd(a, b) == 1, a * d == c * b
+  claim b <= d
+
+  weights = bezout(a, b)
+  prove d == b * (weights.x * c + weights.y * d)
+}
+
+pub proof fn lowest_terms_are_unique(a: Int, b: Int, c: Int, d: Int) {
+  require b > 0, d > 0, gcd(a, b) == 1, gcd(c, d) == 1, a * d == c * b
+  claim a == c and b == d
+
+  lowest_denominator_is_least(a, b, c, d)
+  lowest_denominator_is_least(c, d, a, b)
+}
