@@ -9,12 +9,16 @@ pub module
 
 import ./src/fraction
 import ./src/interval
+import ./model/rational
 
 pub type Fraction = fraction.Fraction
 pub type NotAFraction = fraction.NotAFraction
 pub type Interval = interval.Interval
 pub type NotAnInterval = interval.NotAnInterval
 pub type TouchesZero = interval.TouchesZero
+
+// What `value()` returns, for use in claims.
+pub type Rational = rational.Rational
 
 // What the unknown part has to be. If the known part and the target both run forward:
 // - With an allowance, the part may have any value between the ends, whatever the known part is.

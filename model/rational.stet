@@ -60,6 +60,15 @@ pub spec fn Rational.mul(self, other: Rational) -> Rational {
   ratio(@top * other.top, @bottom * other.bottom)
 }
 
+pub spec fn Rational.inverse(self) -> Rational {
+  opaque
+
+  require @sign() != 0
+  claim result.is_ratio(@bottom, @top) and result.sign() == @sign()
+
+  if @top > 0 { ratio(@bottom, @top) } else { ratio(-@bottom, -@top) }
+}
+
 // Two numbers that equal the same ratio are the same.
 pub proof fn same_ratio(a: Rational, b: Rational, top: Int, bottom: Int) {
   require bottom != 0, a.is_ratio(top, bottom), b.is_ratio(top, bottom)
@@ -75,6 +84,23 @@ proof fn any_ratio_will_do(a: Rational, top: Int, bottom: Int, b: Rational) {
   require bottom > 0, a.is_ratio(top, bottom)
   claim a.add(b).is_ratio(top * b.bottom + b.top * bottom, bottom * b.bottom)
   claim a.mul(b).is_ratio(top * b.top, bottom * b.bottom)
+}
+
+pub proof fn equal_ratios(a: Int, b: Int, c: Int, d: Int) {
+  require b > 0, d > 0, a * d == c * b
+  claim ratio(a, b) == ratio(c, d)
+
+  same_ratio(ratio(a, b), ratio(c, d), c, d)
+}
+
+pub proof fn arithmetic_of_ratios(a: Int, b: Int, c: Int, d: Int) {
+  require b > 0, d > 0
+  claim ratio(a, b).add(ratio(c, d)) == ratio(a * d + c * b, b * d)
+  claim ratio(a, b).mul(ratio(c, d)) == ratio(a * c, b * d)
+
+  (x, y) = (ratio(a, b), ratio(c, d))
+  equal_ratios(x.top * y.bottom + y.top * x.bottom, x.bottom * y.bottom, a * d + c * b, b * d)
+  equal_ratios(x.top * y.top, x.bottom * y.bottom, a * c, b * d)
 }
 
 pub proof fn add_regroups(a: Rational, b: Rational, c: Rational) {

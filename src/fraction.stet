@@ -3,35 +3,65 @@
 part fraction_text
 
 import big { Integer }
+import ../model/rational { Rational }
 
 // A fraction is kept in lowest terms with a positive denominator, so that `==` compares values.
 pub type Fraction { pub readonly numerator: Integer, pub readonly denominator: Integer }
+  claim @denominator.sign() > 0
 
 Fraction is Equal
 
+// The number that a fraction stands for, which is what claims compare. That equal values are also
+// `==` rests on big's gcd being the greatest divisor, which is only tested.
+pub spec fn Fraction.value(self) -> Rational {
+  rational.ratio(@numerator.value(), @denominator.value())
+}
+
 pub fn Fraction.from_int(whole: Int) -> Fraction {
+  claim result.value() == rational.whole(whole)
+
   Fraction { numerator: Integer.from_int(whole), denominator: Integer.from_int(1) }
 }
 
 // Returns numerator / denominator, or none if the denominator is zero.
 pub fn Fraction.from_ratio(numerator: Int, denominator: Int) -> Fraction? {
+  claim (result is none) == (denominator == 0)
+  claim if result is some(made) { made.value().is_ratio(numerator, denominator) }
+
   Fraction.from_big_ratio(Integer.from_int(numerator), Integer.from_int(denominator))
 }
 
 // Returns numerator / denominator, or none if the denominator is zero.
 pub fn Fraction.from_big_ratio(numerator: Integer, denominator: Integer) -> Fraction? {
+  claim (result is none) == (denominator.value() == 0)
+  claim if result is some(made) {
+    made.value().is_ratio(numerator.value(), denominator.value())
+  }
+
   if denominator.is_zero() { return none }
   if denominator.negative { return in_lowest_terms(numerator.neg(), denominator.neg()) }
   in_lowest_terms(numerator, denominator)
 }
 
-// The denominator has to be positive.
 fn in_lowest_terms(numerator: Integer, denominator: Integer) -> Fraction {
-  common = numerator.magnitude.gcd(denominator.magnitude).to_integer()
-  Fraction {
-    numerator: divide(numerator, common).quotient,
-    denominator: divide(denominator, common).quotient,
+  proved require denominator.value() > 0
+  claim result.value() == rational.ratio(numerator.value(), denominator.value()) by {
+    rational.equal_ratios(
+      result.numerator.value(),
+      result.denominator.value(),
+      numerator.value(),
+      denominator.value(),
+    )
   }
+
+  common = numerator.magnitude.gcd(denominator.magnitude).to_integer()
+  Fraction { numerator: cancel(numerator, common), denominator: cancel(denominator, common) }
+}
+
+fn cancel(number: Integer, factor: Integer) -> Integer {
+  division = divide(number, factor)
+  if not division.remainder.is_zero() { panic("a gcd divides both of its numbers") }
+  division.quotient
 }
 
 fn divide(number: Integer, divisor: Integer) -> big.Division {
@@ -39,37 +69,92 @@ fn divide(number: Integer, divisor: Integer) -> big.Division {
 }
 
 // Returns -1, 0 or 1, as this fraction is negative, zero or positive.
-pub fn Fraction.sign(self) -> Int { @numerator.sign() }
+pub fn Fraction.sign(self) -> Int {
+  claim result == @value().sign()
+
+  @numerator.sign()
+}
 
 pub fn Fraction.is_at_most(self, other: Fraction) -> Bool {
+  claim result == @value().is_at_most(other.value()) by { by_terms(self, other) }
+
   @numerator.mul(other.denominator).compare(other.numerator.mul(@denominator)) <= 0
 }
 
 pub fn Fraction.min(self, other: Fraction) -> Fraction {
+  claim result.value() == @value().min(other.value())
+
   if @is_at_most(other) { self } else { other }
 }
 
 pub fn Fraction.max(self, other: Fraction) -> Fraction {
+  claim result.value() == @value().max(other.value())
+
   if @is_at_most(other) { other } else { self }
 }
 
 pub fn Fraction.neg(self) -> Fraction {
+  claim result.value() == @value().neg() by {
+    rational.same_ratio(result.value(), @value().neg(), -@numerator.value(), @denominator.value())
+  }
+
   Fraction { numerator: @numerator.neg(), denominator: @denominator }
 }
 
 pub fn Fraction.add(self, other: Fraction) -> Fraction {
+  claim result.value() == @value().add(other.value()) by { by_terms(self, other) }
+
   numerator = @numerator.mul(other.denominator).add(other.numerator.mul(@denominator))
   in_lowest_terms(numerator, @denominator.mul(other.denominator))
 }
 
-pub fn Fraction.sub(self, other: Fraction) -> Fraction { @add(other.neg()) }
+pub fn Fraction.sub(self, other: Fraction) -> Fraction {
+  claim result.value() == @value().add(other.value().neg())
+
+  @add(other.neg())
+}
 
 pub fn Fraction.mul(self, other: Fraction) -> Fraction {
+  claim result.value() == @value().mul(other.value()) by { by_terms(self, other) }
+
   in_lowest_terms(@numerator.mul(other.numerator), @denominator.mul(other.denominator))
 }
 
 // Returns 1 / self, or none if this fraction is zero.
-pub fn Fraction.inverse(self) -> Fraction? { Fraction.from_big_ratio(@denominator, @numerator) }
+pub fn Fraction.inverse(self) -> Fraction? {
+  claim (result is none) == (@value().sign() == 0)
+  claim if result is some(inverse) { inverse.value() == @value().inverse() } by {
+    if result is some(inverse) {
+      rational.same_ratio(
+        inverse.value(),
+        @value().inverse(),
+        @denominator.value(),
+        @numerator.value(),
+      )
+    }
+  }
+
+  Fraction.from_big_ratio(@denominator, @numerator)
+}
 
 // Returns none if the divisor is zero.
-pub fn Fraction.div(self, divisor: Fraction) -> Fraction? { @mul(try divisor.inverse()) }
+pub fn Fraction.div(self, divisor: Fraction) -> Fraction? {
+  claim (result is none) == (divisor.value().sign() == 0)
+  claim if result is some(quotient) { quotient.value() == @value().mul(divisor.value().inverse()) }
+
+  @mul(try divisor.inverse())
+}
+
+// Two fractions' values can be compared, added and multiplied by their numerators and denominators.
+proof fn by_terms(x: Fraction, y: Fraction) {
+  spec a = x.numerator.value()
+  spec b = x.denominator.value()
+  spec c = y.numerator.value()
+  spec d = y.denominator.value()
+  claim x.value().is_at_most(y.value()) == (a * d <= c * b)
+  claim x.value().add(y.value()) == rational.ratio(a * d + c * b, b * d)
+  claim x.value().mul(y.value()) == rational.ratio(a * c, b * d)
+
+  rational.order_of_ratios(a, b, c, d)
+  rational.arithmetic_of_ratios(a, b, c, d)
+}
