@@ -7,9 +7,10 @@
 
 pub module
 
+import ./model/ends
+import ./model/rational
 import ./src/fraction
 import ./src/interval
-import ./model/rational
 
 pub type Fraction = fraction.Fraction
 pub type NotAFraction = fraction.NotAFraction
@@ -19,6 +20,7 @@ pub type TouchesZero = interval.TouchesZero
 
 // What `value()` returns, for use in claims.
 pub type Rational = rational.Rational
+pub type Ends = ends.Ends
 
 // What the unknown part has to be. If the known part and the target both run forward:
 // - With an allowance, the part may have any value between the ends, whatever the known part is.
@@ -42,12 +44,26 @@ pub fn Solution.interval(self) -> Interval {
   }
 }
 
+// Whether it's called an allowance just if its start is no more than its end.
+pub spec fn Solution.is_named_rightly(self) -> Bool {
+  match self {
+    :allowance(range) => range.start.value().is_at_most(range.end.value())
+    :adjustment(range) => not range.start.value().is_at_most(range.end.value())
+  }
+}
+
 fn name_by_direction(unknown: Interval) -> Solution {
   if unknown.is_reversed() { :adjustment(unknown) } else { :allowance(unknown) }
 }
 
 // Solves known + x = target. There's always exactly one answer.
 pub fn solve_sum(known: Interval, target: Interval) -> Solution {
+  claim result.is_named_rightly()
+  claim known.value().add(result.interval().value()) == target.value() by {
+    rational.add_cancels(target.start.value(), known.start.value())
+    rational.add_cancels(target.end.value(), known.end.value())
+  }
+
   name_by_direction(target.add(known.opposite()))
 }
 

@@ -187,3 +187,19 @@ pub proof fn mul_keeps_order(c: Rational, a: Rational, b: Rational) {
   gap = c.top * b.top * c.bottom * a.bottom - c.top * a.top * c.bottom * b.bottom
   scaling_keeps_sign(gap, 1, b.top * a.bottom - a.top * b.bottom, c.top * c.bottom)
 }
+
+pub proof fn add_cancels(a: Rational, b: Rational) {
+  claim a.add(b).add(b.neg()) == a and b.add(a.add(b.neg())) == a
+
+  add_regroups(a, b, b.neg())
+  add_regroups(a, b.neg(), b)
+  identities(a)
+  identities(b)
+}
+
+pub proof fn sums_keep_order(a: Rational, b: Rational, c: Rational, d: Rational) {
+  claim if a.is_at_most(b) and c.is_at_most(d) { a.add(c).is_at_most(b.add(d)) }
+
+  add_keeps_order(a, c, d)
+  add_keeps_order(d, a, b)
+}

@@ -2,12 +2,16 @@
 
 part interval_text
 
+import ../model/ends { Ends }
 import ./fraction { Fraction }
 
 // An interval that runs forward, such as [1, 2], is a quantity that varies freely between its ends.
 // One that's reversed, such as [2, 1], is a quantity that can be adjusted to any value between
 // them.
 pub data Interval { start: Fraction, end: Fraction }
+
+// The numbers that the ends stand for, which is what claims compare.
+pub spec fn Interval.value(self) -> Ends { Ends { start: @start.value(), end: @end.value() } }
 
 pub fn Interval.new(start: Fraction, end: Fraction) -> Interval { Interval { start, end } }
 
@@ -39,6 +43,11 @@ pub fn Interval.forward(self) -> Interval { Interval(@low(), @high()) }
 
 // Whether a number is at or between the ends, whichever way they run.
 pub fn Interval.touches(self, number: Fraction) -> Bool {
+  spec n = number.value()
+  spec a = @start.value()
+  spec b = @end.value()
+  claim result == ((a.is_at_most(n) and n.is_at_most(b)) or (b.is_at_most(n) and n.is_at_most(a)))
+
   @low().is_at_most(number) and number.is_at_most(@high())
 }
 
@@ -61,6 +70,8 @@ pub fn Interval.join(self, other: Interval) -> Interval {
 }
 
 pub fn Interval.add(self, other: Interval) -> Interval {
+  claim result.value() == @value().add(other.value())
+
   Interval(@start.add(other.start), @end.add(other.end))
 }
 

@@ -1,0 +1,87 @@
+// The package's laws that take more than one call to state. Users can't import this file.
+// Most are functions that make the real calls, and are proved to return true whenever they return.
+
+import ./kaucher { Fraction, Interval, solve_sum }
+import ./model/ends
+import ./model/rational
+
+// A meet is the largest interval inside both, and a join is the smallest that includes both.
+pub proof fn meets_and_joins_are_tight(a: Interval, b: Interval, other: Interval) {
+  claim a.meet(b).includes(other) == (a.includes(other) and b.includes(other))
+  claim other.includes(a.join(b)) == (other.includes(a) and other.includes(b))
+}
+
+// Inclusion is an order, which flipping turns around.
+pub proof fn inclusion_is_an_order(a: Interval, b: Interval, c: Interval) {
+  claim (a.includes(b) and b.includes(a)) == (a.value() == b.value())
+  claim if a.includes(b) and b.includes(c) { a.includes(c) }
+  claim a.includes(b) == b.flip().includes(a.flip())
+  claim a.flip().flip() == a
+}
+
+// Every interval has an additive inverse, so any addition can be undone.
+pub fn addition_can_be_undone(a: Interval, b: Interval) -> Bool {
+  claim result by {
+    rational.identities(b.start.value())
+    rational.identities(b.end.value())
+    rational.add_cancels(a.start.value(), b.start.value())
+    rational.add_cancels(a.end.value(), b.end.value())
+  }
+
+  opposite = b.opposite()
+  is_same(b.add(opposite), Interval.from_ints(0, 0)) and is_same(a.add(b).add(opposite), a)
+}
+
+fn is_same(a: Interval, b: Interval) -> Bool {
+  claim result == (a.value() == b.value())
+
+  a.includes(b) and b.includes(a)
+}
+
+// A last part keeps a sum within its target exactly if the solution includes that part.
+pub fn sum_solution_is_the_widest(known: Interval, target: Interval, part: Interval) -> Bool {
+  claim result
+
+  range = solve_sum(known, target).interval()
+  proof rational.add_keeps_order(known.start.value(), range.start.value(), part.start.value())
+  proof rational.add_keeps_order(known.end.value(), part.end.value(), range.end.value())
+  range.includes(part) == target.includes(known.add(part))
+}
+
+// A part within its allowance never takes a sum out of tolerance, whatever the rest measures.
+pub fn sum_allowance_is_safe(
+  known: Interval,
+  target: Interval,
+  measured: Fraction,
+  part: Fraction,
+) -> Bool {
+  require not known.is_reversed(), known.touches(measured)
+  claim result
+
+  :allowance(range) = solve_sum(known, target) else return true
+  proof ends.sums_keep_inclusion(
+    known.value(),
+    ends.point(measured.value()),
+    range.value(),
+    ends.point(part.value()),
+  )
+  not range.touches(part) or target.touches(measured.add(part))
+}
+
+// Whatever the rest measures, an adjustment has a setting that brings the sum into tolerance.
+pub fn sum_adjustment_is_enough(known: Interval, target: Interval, measured: Fraction) -> Bool {
+  require not known.is_reversed(), not target.is_reversed(), known.touches(measured)
+  claim result
+
+  :adjustment(range) = solve_sum(known, target) else return true
+  fitting = solve_sum(Interval.point(measured), target).interval()
+  setting = fitting.start.max(range.end)
+  proof {
+    (m, x) = (measured.value(), range.value())
+    ends.sums_keep_inclusion(known.value(), ends.point(m), x, x)
+    rational.add_keeps_order(m, fitting.start.value(), x.start)
+    rational.add_keeps_order(m, fitting.start.value(), x.end)
+  }
+
+  range.touches(setting) and target.touches(measured.add(setting))
+}
