@@ -70,5 +70,13 @@ pub fn solve_sum(known: Interval, target: Interval) -> Solution {
 // Solves known × x = target. It fails if `known` touches zero, since there may then be many answers
 // or none. Otherwise there's exactly one.
 pub fn solve_product(known: Interval, target: Interval) -> Solution fails TouchesZero {
+  claim succeeds == known.value().avoids_zero()
+  claim if succeeds { result.is_named_rightly() }
+  claim if succeeds {
+    known.value().mul(result.interval().value()) == target.value()
+  } by {
+    ends.mul_cancels(target.value(), known.value())
+  }
+
   name_by_direction(target.mul(known.inverse()))
 }

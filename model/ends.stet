@@ -6,6 +6,8 @@ pub spec data Ends { start: Rational, end: Rational }
 
 pub spec fn point(number: Rational) -> Ends { Ends { start: number, end: number } }
 
+pub spec fn Ends.flip(self) -> Ends { Ends { start: @end, end: @start } }
+
 pub spec fn Ends.add(self, other: Ends) -> Ends {
   Ends { start: @start.add(other.start), end: @end.add(other.end) }
 }
@@ -19,4 +21,69 @@ pub proof fn sums_keep_inclusion(x: Ends, inner_x: Ends, y: Ends, inner_y: Ends)
 
   rational.sums_keep_order(x.start, inner_x.start, y.start, inner_y.start)
   rational.sums_keep_order(inner_x.end, x.end, inner_y.end, y.end)
+}
+
+spec fn positive_part(a: Rational) -> Rational {
+  if a.sign() > 0 { a } else { rational.whole(0) }
+}
+
+spec fn negative_part(a: Rational) -> Rational {
+  if a.sign() < 0 { a } else { rational.whole(0) }
+}
+
+// Kaucher's product, by Lakeyev's formula, which needs no table of signs.
+pub spec fn Ends.mul(self, other: Ends) -> Ends {
+  Ends { start: product_start(self, other), end: product_start(@flip(), other.flip()) }
+}
+
+pub spec fn product_start(x: Ends, y: Ends) -> Rational {
+  opaque
+
+  both_positive = positive_part(x.start).mul(positive_part(y.start))
+  both_negative = negative_part(x.end).mul(negative_part(y.end))
+  y_negative = positive_part(x.end).mul(negative_part(y.start))
+  x_negative = negative_part(x.start).mul(positive_part(y.end))
+  both_positive.max(both_negative).add(y_negative.min(x_negative))
+}
+
+// Whether both ends are above zero, or both are below it.
+pub spec fn Ends.avoids_zero(self) -> Bool { @start.sign() == @end.sign() and @start.sign() != 0 }
+
+pub spec fn Ends.inverse(self) -> Ends {
+  require @avoids_zero()
+
+  Ends { start: @start.inverse(), end: @end.inverse() }
+}
+
+// If one factor avoids zero, the formula comes down to one term.
+proof fn product_away_from_zero(x: Ends, y: Ends) {
+  require x.avoids_zero()
+
+  spec of_y = if x.start.sign() > 0 { y.start } else { y.end }
+  spec of_x = if of_y.sign() > 0 { x.start } else { x.end }
+  claim product_start(x, y) == of_x.mul(of_y)
+  claim product_start(y, x) == of_x.mul(of_y)
+
+  unfold product_start(x, y)
+  unfold product_start(y, x)
+}
+
+pub proof fn mul_cancels(x: Ends, factor: Ends) {
+  require factor.avoids_zero()
+  claim factor.mul(x.mul(factor.inverse())) == x
+  claim factor.mul(x).mul(factor.inverse()) == x
+
+  inverse = factor.inverse()
+  product_away_from_zero(inverse, x)
+  product_away_from_zero(inverse.flip(), x.flip())
+  product_away_from_zero(factor, x.mul(inverse))
+  product_away_from_zero(factor.flip(), x.mul(inverse).flip())
+  product_away_from_zero(factor, x)
+  product_away_from_zero(factor.flip(), x.flip())
+  product_away_from_zero(inverse, factor.mul(x))
+  product_away_from_zero(inverse.flip(), factor.mul(x).flip())
+  rational.mul_cancels(x.start, factor.start)
+  rational.mul_cancels(x.start, factor.end)
+  rational.mul_cancels(x.end, factor.start)
+  rational.mul_cancels(x.end, factor.end)
 }

@@ -141,6 +141,26 @@ pub proof fn mul_swaps(a: Rational, b: Rational) {
   claim a.mul(b) == b.mul(a)
 }
 
+pub proof fn adding_zero(a: Rational, b: Rational) {
+  about a.add(b)
+  claim if b == whole(0) { a.add(b) == a }
+  claim if a == whole(0) { a.add(b) == b }
+
+  identities(a)
+  identities(b)
+}
+
+pub proof fn sign_of_product(a: Rational, b: Rational) {
+  about a.mul(b)
+  claim if a.sign() == 0 or b.sign() == 0 {
+    a.mul(b) == whole(0)
+  } else {
+    a.mul(b).sign() == if a.sign() == b.sign() { 1 } else { -1 }
+  }
+
+  if a.sign() == 0 or b.sign() == 0 { same_ratio(a.mul(b), whole(0), 0, 1) }
+}
+
 pub proof fn order_is_total(a: Rational, b: Rational) {
   about a.is_at_most(b)
   claim a.is_at_most(b) or b.is_at_most(a)
@@ -202,4 +222,31 @@ pub proof fn sums_keep_order(a: Rational, b: Rational, c: Rational, d: Rational)
 
   add_keeps_order(a, c, d)
   add_keeps_order(d, a, b)
+}
+
+proof fn mul_turns_order(c: Rational, a: Rational, b: Rational) {
+  require c.sign() < 0
+  claim c.mul(b).is_at_most(c.mul(a)) == a.is_at_most(b)
+
+  order_of_ratios(c.top * b.top, c.bottom * b.bottom, c.top * a.top, c.bottom * a.bottom)
+  gap = c.top * a.top * c.bottom * b.bottom - c.top * b.top * c.bottom * a.bottom
+  scaling_keeps_sign(gap, 1, b.top * a.bottom - a.top * b.bottom, -c.top * c.bottom)
+}
+
+pub proof fn scaled_order(c: Rational, a: Rational, b: Rational) {
+  claim if a.is_at_most(b) and c.sign() >= 0 { c.mul(a).is_at_most(c.mul(b)) }
+  claim if a.is_at_most(b) and c.sign() <= 0 { c.mul(b).is_at_most(c.mul(a)) }
+
+  if c.sign() > 0 { mul_keeps_order(c, a, b) }
+  if c.sign() < 0 { mul_turns_order(c, a, b) }
+}
+
+pub proof fn mul_cancels(a: Rational, b: Rational) {
+  require b.sign() != 0
+  claim a.mul(b).mul(b.inverse()) == a and b.mul(a.mul(b.inverse())) == a
+
+  same_ratio(b.mul(b.inverse()), whole(1), 1, 1)
+  mul_regroups(a, b, b.inverse())
+  mul_regroups(a, b.inverse(), b)
+  identities(a)
 }

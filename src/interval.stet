@@ -110,6 +110,11 @@ fn Interval.signs(self) -> Signs {
 
 // Returns Kaucher's product. For forward intervals, that's the range of their numbers' products.
 pub fn Interval.mul(self, other: Interval) -> Interval {
+  claim result.value() == @value().mul(other.value()) by {
+    unfold ends.product_start(@value(), other.value())
+    unfold ends.product_start(@value().flip(), other.value().flip())
+  }
+
   Interval { start: a, end: b } = self
   Interval { start: c, end: d } = other
 
@@ -147,6 +152,9 @@ TouchesZero is Shown {
 // Returns the multiplicative inverse, which undoes multiplying by this interval: [2, 4] gives
 // [1/2, 1/4].
 pub fn Interval.inverse(self) -> Interval fails TouchesZero {
+  claim succeeds == @value().avoids_zero()
+  claim if succeeds { result.value() == @value().inverse() }
+
   if @touches(Fraction.from_int(0)) { fail TouchesZero { divisor: self } }
   (some(start), some(end)) = (@start.inverse(), @end.inverse()) else panic("neither end is zero")
   Interval { start, end }
@@ -155,5 +163,10 @@ pub fn Interval.inverse(self) -> Interval fails TouchesZero {
 // This is ordinary interval division, in which the two variations compound. To undo a
 // multiplication, multiply by the `inverse`.
 pub fn Interval.div(self, divisor: Interval) -> Interval fails TouchesZero {
+  claim succeeds == divisor.value().avoids_zero()
+  claim if succeeds {
+    result.value() == @value().mul(divisor.value().inverse().flip())
+  }
+
   @mul(divisor.inverse().flip())
 }
