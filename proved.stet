@@ -1,7 +1,7 @@
 // The package's laws that take more than one call to state. Users can't import this file.
 // Most are functions that make the real calls, and are proved to return true whenever they return.
 
-import ./kaucher { Fraction, Interval, solve_sum }
+import ./kaucher { Fraction, Interval, solve_product, solve_sum }
 import ./model/ends
 import ./model/rational
 
@@ -84,4 +84,63 @@ pub fn sum_adjustment_is_enough(known: Interval, target: Interval, measured: Fra
   }
 
   range.touches(setting) and target.touches(measured.add(setting))
+}
+
+// A last factor keeps a product within its target exactly if the solution includes that factor.
+pub fn product_solution_is_the_widest(known: Interval, target: Interval, factor: Interval) -> Bool {
+  require not known.touches(Fraction.from_int(0))
+  claim succeeds and result
+
+  range = solve_product(known, target).interval()
+  proof ends.scaling_keeps_inclusion(known.value(), range.value(), factor.value())
+  range.includes(factor) == target.includes(known.mul(factor))
+}
+
+// A factor within its allowance never takes a product out of tolerance, whatever the rest measures.
+pub fn product_allowance_is_safe(
+  known: Interval,
+  target: Interval,
+  measured: Fraction,
+  factor: Fraction,
+) -> Bool {
+  require not known.is_reversed(), known.touches(measured)
+  require not known.touches(Fraction.from_int(0))
+  claim succeeds and result
+
+  :allowance(range) = solve_product(known, target) else return true
+  proof {
+    (m, f) = (measured.value(), factor.value())
+    ends.products_keep_inclusion(known.value(), ends.point(m), range.value(), ends.point(f))
+    ends.product_of_points(m, f)
+  }
+
+  not range.touches(factor) or target.touches(measured.mul(factor))
+}
+
+// Whatever the rest measures, an adjustment has a setting that brings the product into tolerance.
+pub fn product_adjustment_is_enough(known: Interval, target: Interval, measured: Fraction) -> Bool {
+  require not known.is_reversed(), not target.is_reversed(), known.touches(measured)
+  require not known.touches(Fraction.from_int(0))
+  claim succeeds and result
+
+  :adjustment(range) = solve_product(known, target) else return true
+  fitting = solve_product(Interval.point(measured), target).interval()
+  setting = fitting.start.max(range.end)
+  proof {
+    (m, x, f) = (ends.point(measured.value()), range.value(), fitting.value())
+
+    // The settings that fit overlap the adjustment's.
+    prove f.includes(x) by {
+      ends.products_keep_inclusion(known.value(), m, x, x)
+      ends.scaling_keeps_inclusion(m, f, x)
+    }
+
+    // They run forward, since the target does.
+    prove f.includes(f.flip()) by { ends.scaling_keeps_inclusion(m, f, f.flip()) }
+
+    ends.scaling_keeps_inclusion(m, f, ends.point(setting.value()))
+    ends.product_of_points(measured.value(), setting.value())
+  }
+
+  range.touches(setting) and target.touches(measured.mul(setting))
 }

@@ -39,11 +39,19 @@ pub spec fn Ends.mul(self, other: Ends) -> Ends {
 pub spec fn product_start(x: Ends, y: Ends) -> Rational {
   opaque
 
+  like_signs(x, y).add(unlike_signs(x, y))
+}
+
+spec fn like_signs(x: Ends, y: Ends) -> Rational {
   both_positive = positive_part(x.start).mul(positive_part(y.start))
   both_negative = negative_part(x.end).mul(negative_part(y.end))
+  both_positive.max(both_negative)
+}
+
+spec fn unlike_signs(x: Ends, y: Ends) -> Rational {
   y_negative = positive_part(x.end).mul(negative_part(y.start))
   x_negative = negative_part(x.start).mul(positive_part(y.end))
-  both_positive.max(both_negative).add(y_negative.min(x_negative))
+  y_negative.min(x_negative)
 }
 
 // Whether both ends are above zero, or both are below it.
@@ -86,4 +94,84 @@ pub proof fn mul_cancels(x: Ends, factor: Ends) {
   rational.mul_cancels(x.start, factor.end)
   rational.mul_cancels(x.end, factor.start)
   rational.mul_cancels(x.end, factor.end)
+}
+
+proof fn parts_keep_order(a: Rational, b: Rational) {
+  require a.is_at_most(b)
+  claim positive_part(a).is_at_most(positive_part(b))
+  claim negative_part(a).is_at_most(negative_part(b))
+}
+
+// Each of the formula's four terms can only grow as the factors shrink.
+proof fn inner_product_starts_later(x: Ends, inner_x: Ends, y: Ends, inner_y: Ends) {
+  require x.includes(inner_x), y.includes(inner_y)
+  claim product_start(x, y).is_at_most(product_start(inner_x, inner_y))
+
+  parts_keep_order(x.start, inner_x.start)
+  parts_keep_order(y.start, inner_y.start)
+  parts_keep_order(inner_x.end, x.end)
+  parts_keep_order(inner_y.end, y.end)
+
+  prove like_signs(x, y).is_at_most(like_signs(inner_x, inner_y)) by {
+    rational.products_keep_order(
+      positive_part(x.start),
+      positive_part(inner_x.start),
+      positive_part(y.start),
+      positive_part(inner_y.start),
+    )
+    rational.products_keep_order(
+      negative_part(inner_x.end),
+      negative_part(x.end),
+      negative_part(inner_y.end),
+      negative_part(y.end),
+    )
+  }
+
+  prove unlike_signs(x, y).is_at_most(unlike_signs(inner_x, inner_y)) by {
+    rational.products_keep_order(
+      positive_part(inner_x.end),
+      positive_part(x.end),
+      negative_part(y.start),
+      negative_part(inner_y.start),
+    )
+    rational.products_keep_order(
+      positive_part(inner_y.end),
+      positive_part(y.end),
+      negative_part(x.start),
+      negative_part(inner_x.start),
+    )
+  }
+
+  rational.sums_keep_order(
+    like_signs(x, y),
+    like_signs(inner_x, inner_y),
+    unlike_signs(x, y),
+    unlike_signs(inner_x, inner_y),
+  )
+}
+
+pub proof fn products_keep_inclusion(x: Ends, inner_x: Ends, y: Ends, inner_y: Ends) {
+  claim if x.includes(inner_x) and y.includes(inner_y) { x.mul(y).includes(inner_x.mul(inner_y)) }
+
+  if x.includes(inner_x) and y.includes(inner_y) {
+    inner_product_starts_later(x, inner_x, y, inner_y)
+    inner_product_starts_later(inner_x.flip(), x.flip(), inner_y.flip(), y.flip())
+  }
+}
+
+pub proof fn product_of_points(a: Rational, b: Rational) {
+  claim point(a).mul(point(b)) == point(a.mul(b))
+
+  unfold product_start(point(a), point(b))
+}
+
+// Multiplying by a factor that avoids zero can be undone, so it keeps inclusion both ways.
+pub proof fn scaling_keeps_inclusion(factor: Ends, x: Ends, y: Ends) {
+  require factor.avoids_zero()
+  claim factor.mul(x).includes(factor.mul(y)) == x.includes(y)
+
+  products_keep_inclusion(factor, factor, x, y)
+  products_keep_inclusion(factor.mul(x), factor.mul(y), factor.inverse(), factor.inverse())
+  mul_cancels(x, factor)
+  mul_cancels(y, factor)
 }

@@ -241,6 +241,17 @@ pub proof fn scaled_order(c: Rational, a: Rational, b: Rational) {
   if c.sign() < 0 { mul_turns_order(c, a, b) }
 }
 
+pub proof fn products_keep_order(a: Rational, b: Rational, c: Rational, d: Rational) {
+  require a.is_at_most(b), c.is_at_most(d)
+  claim if a.sign() >= 0 and c.sign() >= 0 { a.mul(c).is_at_most(b.mul(d)) }
+  claim if b.sign() <= 0 and d.sign() <= 0 { b.mul(d).is_at_most(a.mul(c)) }
+  claim if a.sign() >= 0 and d.sign() <= 0 { b.mul(c).is_at_most(a.mul(d)) }
+
+  scaled_order(a, c, d)
+  scaled_order(d, a, b)
+  scaled_order(c, a, b)
+}
+
 pub proof fn mul_cancels(a: Rational, b: Rational) {
   require b.sign() != 0
   claim a.mul(b).mul(b.inverse()) == a and b.mul(a.mul(b.inverse())) == a

@@ -55,6 +55,8 @@ pub fn Interval.touches(self, number: Fraction) -> Bool {
 // subset. Among reversed ones, the wider adjustment is the inner one, since it meets more
 // requirements.
 pub fn Interval.includes(self, inner: Interval) -> Bool {
+  claim result == @value().includes(inner.value())
+
   @start.is_at_most(inner.start) and inner.end.is_at_most(@end)
 }
 

@@ -1,0 +1,18 @@
+import ./src/samples { Sample }
+
+// The proofs cover the calls that return, so this checks that they do, on large fractions too.
+test "the laws run to their end" (first: Sample, second: Sample, third: Sample) {
+  (a, b, c) = (first.interval(), second.interval(), third.interval())
+  (known, target) = (a.forward(), b.forward())
+
+  expect addition_can_be_undone(a, b)
+  expect sum_solution_is_the_widest(a, b, c)
+  expect sum_allowance_is_safe(known, target, a.start, solve_sum(known, target).interval().start)
+  expect sum_adjustment_is_enough(known, target, a.start)
+
+  if known.touches(Fraction.from_int(0)) { return }
+  factor = solve_product(known, target).interval().start
+  expect product_solution_is_the_widest(a, b, c)
+  expect product_allowance_is_safe(known, target, a.start, factor)
+  expect product_adjustment_is_enough(known, target, a.start)
+}
