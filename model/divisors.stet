@@ -54,7 +54,6 @@ pub proof fn cofactors_are_coprime(a: Int, b: Int) {
   claim rest.y > 0 and gcd(rest.x, rest.y) == 1
 
   weights = bezout(a, b)
-  prove (weights.x * rest.x + weights.y * rest.y) * gcd(a, b) == gcd(a, b)
   coprime_by_bezout(rest.x, rest.y, weights.x, weights.y)
 }
 

@@ -71,9 +71,6 @@ proof fn product_away_from_zero(x: Ends, y: Ends) {
   spec of_x = if of_y.sign() > 0 { x.start } else { x.end }
   claim product_start(x, y) == of_x.mul(of_y)
   claim product_start(y, x) == of_x.mul(of_y)
-
-  unfold product_start(x, y)
-  unfold product_start(y, x)
 }
 
 pub proof fn mul_cancels(x: Ends, factor: Ends) {
@@ -96,21 +93,10 @@ pub proof fn mul_cancels(x: Ends, factor: Ends) {
   rational.mul_cancels(x.end, factor.end)
 }
 
-proof fn parts_keep_order(a: Rational, b: Rational) {
-  require a.is_at_most(b)
-  claim positive_part(a).is_at_most(positive_part(b))
-  claim negative_part(a).is_at_most(negative_part(b))
-}
-
 // Each of the formula's four terms can only grow as the factors shrink.
 proof fn inner_product_starts_later(x: Ends, inner_x: Ends, y: Ends, inner_y: Ends) {
   require x.includes(inner_x), y.includes(inner_y)
   claim product_start(x, y).is_at_most(product_start(inner_x, inner_y))
-
-  parts_keep_order(x.start, inner_x.start)
-  parts_keep_order(y.start, inner_y.start)
-  parts_keep_order(inner_x.end, x.end)
-  parts_keep_order(inner_y.end, y.end)
 
   prove like_signs(x, y).is_at_most(like_signs(inner_x, inner_y)) by {
     rational.products_keep_order(
@@ -154,6 +140,7 @@ pub proof fn products_keep_inclusion(x: Ends, inner_x: Ends, y: Ends, inner_y: E
   claim if x.includes(inner_x) and y.includes(inner_y) { x.mul(y).includes(inner_x.mul(inner_y)) }
 
   if x.includes(inner_x) and y.includes(inner_y) {
+    // A product's end is the start of the flipped product, so one lemma covers both ends.
     inner_product_starts_later(x, inner_x, y, inner_y)
     inner_product_starts_later(inner_x.flip(), x.flip(), inner_y.flip(), y.flip())
   }

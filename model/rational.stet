@@ -74,8 +74,6 @@ pub proof fn same_ratio(a: Rational, b: Rational, top: Int, bottom: Int) {
   require bottom != 0, a.is_ratio(top, bottom), b.is_ratio(top, bottom)
   claim a == b
 
-  prove a.top * b.bottom * bottom == b.top * a.bottom * bottom
-
   divisors.lowest_terms_are_unique(a.top, a.bottom, b.top, b.bottom)
 }
 
@@ -127,7 +125,7 @@ pub proof fn mul_regroups(a: Rational, b: Rational, c: Rational) {
 
 pub proof fn identities(a: Rational) {
   claim a.add(whole(0)) == a by { same_ratio(a.add(whole(0)), a, a.top, a.bottom) }
-  claim a.mul(whole(1)) == a by { same_ratio(a.mul(whole(1)), a, a.top, a.bottom) }
+  claim a.mul(whole(1)) == a
   claim a.add(a.neg()) == whole(0) by { same_ratio(a.add(a.neg()), whole(0), 0, 1) }
 }
 
@@ -145,9 +143,6 @@ pub proof fn adding_zero(a: Rational, b: Rational) {
   about a.add(b)
   claim if b == whole(0) { a.add(b) == a }
   claim if a == whole(0) { a.add(b) == b }
-
-  identities(a)
-  identities(b)
 }
 
 pub proof fn sign_of_product(a: Rational, b: Rational) {
@@ -157,8 +152,6 @@ pub proof fn sign_of_product(a: Rational, b: Rational) {
   } else {
     a.mul(b).sign() == if a.sign() == b.sign() { 1 } else { -1 }
   }
-
-  if a.sign() == 0 or b.sign() == 0 { same_ratio(a.mul(b), whole(0), 0, 1) }
 }
 
 pub proof fn order_is_total(a: Rational, b: Rational) {
@@ -179,10 +172,6 @@ pub proof fn order_is_transitive(a: Rational, b: Rational, c: Rational) {
 pub proof fn order_of_ratios(a: Int, b: Int, c: Int, d: Int) {
   require b > 0, d > 0
   claim ratio(a, b).is_at_most(ratio(c, d)) == (a * d <= c * b)
-
-  (x, y) = (ratio(a, b), ratio(c, d))
-  gap = y.top * x.bottom - x.top * y.bottom
-  scaling_keeps_sign(gap, b * d, c * b - a * d, x.bottom * y.bottom)
 }
 
 proof fn scaling_keeps_sign(a: Int, a_scale: Int, b: Int, b_scale: Int) {
@@ -212,14 +201,13 @@ pub proof fn add_cancels(a: Rational, b: Rational) {
   claim a.add(b).add(b.neg()) == a and b.add(a.add(b.neg())) == a
 
   add_regroups(a, b, b.neg())
-  add_regroups(a, b.neg(), b)
-  identities(a)
   identities(b)
 }
 
 pub proof fn sums_keep_order(a: Rational, b: Rational, c: Rational, d: Rational) {
   claim if a.is_at_most(b) and c.is_at_most(d) { a.add(c).is_at_most(b.add(d)) }
 
+  // It goes by way of a + d.
   add_keeps_order(a, c, d)
   add_keeps_order(d, a, b)
 }
@@ -247,9 +235,7 @@ pub proof fn products_keep_order(a: Rational, b: Rational, c: Rational, d: Ratio
   claim if b.sign() <= 0 and d.sign() <= 0 { b.mul(d).is_at_most(a.mul(c)) }
   claim if a.sign() >= 0 and d.sign() <= 0 { b.mul(c).is_at_most(a.mul(d)) }
 
-  scaled_order(a, c, d)
   scaled_order(d, a, b)
-  scaled_order(c, a, b)
 }
 
 pub proof fn mul_cancels(a: Rational, b: Rational) {
@@ -258,6 +244,5 @@ pub proof fn mul_cancels(a: Rational, b: Rational) {
 
   same_ratio(b.mul(b.inverse()), whole(1), 1, 1)
   mul_regroups(a, b, b.inverse())
-  mul_regroups(a, b.inverse(), b)
   identities(a)
 }
