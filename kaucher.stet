@@ -25,7 +25,7 @@ pub type Ends = ends.Ends
 // What the unknown part has to be. If the known part and the target both run forward:
 // - With an allowance, the part may have any value between the ends, whatever the known part is.
 // - With an adjustment, no one value suits every known part. The part has to be set once the known
-//   one is measured, and has to be able to reach each value between the ends.
+//   one is measured, and its settings have to reach from one end to the other.
 pub type Solution = allowance(Interval) | adjustment(Interval)
 
 Solution is Shown {

@@ -82,8 +82,19 @@ test "an allowance has just the parts that always fit, and an adjustment has a s
 
     match solution {
       :allowance(_) => expect offered == always_fit
-      :adjustment(_) => {
+      :adjustment(range) => {
         expect always_fit.is_empty()
+
+        // It asks for no more than is needed: short of either end, some measurement has no setting.
+        for short in [
+          sizes.filter(size => not range.high().is_at_most(size)),
+          sizes.filter(size => not size.is_at_most(range.low())),
+        ] {
+          expect measurements.any(
+            measured => not short.any(setting => target.touches(operation.apply(measured, setting)))
+          )
+        }
+
         for measured in measurements {
           // The settings that fit may all lie between two sixths, so try the exact one too.
           exact = operation.undo(target.start, measured)
