@@ -16,3 +16,11 @@
    has a setting that brings it in.
 6. Division is refused if the divisor touches zero, whichever way it runs, and never otherwise.
 7. A meet is the largest interval inside both, and a join is the smallest that includes both.
+
+## Other rules
+- A fraction prints as a decimal if that ends, and otherwise as a ratio, so 3/8 prints as `0.375`.
+- A number in text may have a sign and any number of digits. An exponent (`1e3`) is refused, since a
+  few bytes could fill the memory. So are a mixed number (`1 1/2`) and a ratio of decimals.
+- A negative tolerance in text (`10 ± -0.1`) is refused, so that a slip can't make an adjustment.
+  `Interval.around` takes a negative radius, and gives a reversed interval.
+- Dividing a fraction by zero, or making one with a denominator of zero, returns none.
