@@ -27,7 +27,11 @@ pub fn Interval.around(center: Fraction, radius: Fraction) -> Interval {
 }
 
 // A point isn't reversed.
-pub fn Interval.is_reversed(self) -> Bool { not @start.is_at_most(@end) }
+pub fn Interval.is_reversed(self) -> Bool {
+  claim result == not @start.value().is_at_most(@end.value())
+
+  not @start.is_at_most(@end)
+}
 
 // Returns the smaller end.
 pub fn Interval.low(self) -> Fraction { @start.min(@end) }
