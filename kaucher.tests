@@ -18,6 +18,16 @@ test "a tolerance that's exactly spent is an allowance, and any more is an adjus
   expect solve_sum(known, Interval.parse("5 ± 0.2{"9".repeat(50)}")) is :adjustment(_)
 }
 
+test "each part of a stack spends some of the tolerance, until an adjustment is needed" {
+  (washer, target) = (Interval.parse("2 ± 0.1"), Interval.parse("20 ± 0.5"))
+  answers = [4, 5, 6].map(count => "{solve_sum(Interval.sum(List.filled(count, washer)), target)}")
+  expect answers == [
+    "may vary from 11.9 to 12.1",
+    "may vary from 10 to 10",
+    "must be adjustable from 7.9 to 8.1",
+  ]
+}
+
 test "a product is solved for an allowance or an adjustment" {
   known = Interval.from_ints(2, 3)
   expect solve_product(known, Interval.from_ints(6, 10)) == :allowance(Interval.parse("[3, 10/3]"))

@@ -3,7 +3,7 @@
 
 import ./kaucher { Fraction, Interval, solve_product, solve_sum }
 import ./model/ends
-import ./model/rational
+import ./model/rational { Rational }
 
 // A meet is the largest interval inside both, and a join is the smallest that includes both.
 pub proof fn meets_and_joins_are_tight(a: Interval, b: Interval, other: Interval) {
@@ -36,6 +36,18 @@ fn is_same(a: Interval, b: Interval) -> Bool {
   claim result == (a.value() == b.value())
 
   a.includes(b) and b.includes(a)
+}
+
+// If each part of a stack measures within its own tolerance, the stack measures within their sum.
+pub proof fn stack_stays_within_its_sum(parts: [Interval], measured: [Rational]) {
+  require measured.size == parts.size
+  require every i in 0..parts.size { parts[i].value().includes(ends.point(measured[i])) }
+  claim if Interval.sum(parts) returns sum {
+    sum.value().includes(ends.point(rational.total(measured)))
+  }
+
+  rational.totals_keep_order(parts.map(part => part.start.value()), measured)
+  rational.totals_keep_order(measured, parts.map(part => part.end.value()))
 }
 
 // A last part keeps a sum within its target exactly if the solution includes that part.

@@ -69,6 +69,12 @@ pub spec fn Rational.inverse(self) -> Rational {
   if @top > 0 { ratio(@bottom, @top) } else { ratio(-@bottom, -@top) }
 }
 
+// Adds up all of the numbers.
+pub spec fn total(numbers: [Rational]) -> Rational {
+  last = numbers.last() else return whole(0)
+  total(numbers[..numbers.size - 1]).add(last)
+}
+
 // Two numbers that equal the same ratio are the same.
 pub proof fn same_ratio(a: Rational, b: Rational, top: Int, bottom: Int) {
   require bottom != 0, a.is_ratio(top, bottom), b.is_ratio(top, bottom)
@@ -210,6 +216,17 @@ pub proof fn sums_keep_order(a: Rational, b: Rational, c: Rational, d: Rational)
   // It goes by way of a + d.
   add_keeps_order(a, c, d)
   add_keeps_order(d, a, b)
+}
+
+pub proof fn totals_keep_order(lower: [Rational], upper: [Rational]) {
+  require lower.size == upper.size, every i in 0..lower.size { lower[i].is_at_most(upper[i]) }
+  claim total(lower).is_at_most(total(upper))
+
+  if lower.size > 0 {
+    last = lower.size - 1
+    totals_keep_order(lower[..last], upper[..last])
+    sums_keep_order(total(lower[..last]), total(upper[..last]), lower[last], upper[last])
+  }
 }
 
 proof fn mul_turns_order(c: Rational, a: Rational, b: Rational) {

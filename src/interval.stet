@@ -3,6 +3,7 @@
 part interval_text
 
 import ../model/ends { Ends }
+import ../model/rational
 import ./fraction { Fraction }
 
 // An interval that runs forward, such as [1, 2], is a quantity that varies freely between its ends.
@@ -83,8 +84,19 @@ pub fn Interval.add(self, other: Interval) -> Interval {
 
 // Adds up a stack of parts. The sum of none is [0, 0].
 pub fn Interval.sum(parts: [Interval]) -> Interval {
+  spec starts = parts.map(part => part.start.value())
+  spec finishes = parts.map(part => part.end.value())
+  claim result.start.value() == rational.total(starts)
+  claim result.end.value() == rational.total(finishes)
+
   var total = Interval.from_ints(0, 0)
-  for part in parts { total = total.add(part) }
+  for at, part in parts {
+    invariant total.start.value() == rational.total(starts[..at])
+    invariant total.end.value() == rational.total(finishes[..at])
+
+    total = total.add(part)
+  }
+
   total
 }
 

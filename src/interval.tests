@@ -73,6 +73,18 @@ test "variations add up, and an adjustment takes some of them back" {
   expect span(5, 1).width() == Fraction.from_int(-4)
 }
 
+test "a sum counts every part, whichever way each runs" (parts: [(i32, i32)]) {
+  total = Interval.sum(parts.map(((start, end)) => span(start, end)))
+  expect total == span(parts.sum(part => Int(part.0)), parts.sum(part => Int(part.1)))
+}
+
+test "a long stack of fractions adds up exactly" {
+  // 1/(1 × 2) + 1/(2 × 3) + … + 1/(n × (n + 1)) is n/(n + 1).
+  count = each(1, 4, 5, 2000)
+  parts = List.filled_by(count, i => Interval.parse("[1/{(i + 1) * (i + 2)}, 0.7]"))
+  expect Interval.sum(parts) == Interval.parse("[{count}/{count + 1}, {count * 7}/10]")
+}
+
 test "ordinary subtraction widens, where the opposite cancels" {
   part = span(1, 2)
   expect part.neg() == span(-2, -1) and part.sub(part) == span(-1, 1)
