@@ -19,6 +19,23 @@ pub proof fn inclusion_is_an_order(a: Interval, b: Interval, c: Interval) {
   claim a.flip().flip() == a
 }
 
+// A width reaches from the start to the end, so it's negative for just the reversed intervals.
+pub fn width_shows_the_direction(a: Interval) -> Bool {
+  claim result by {
+    rational.add_cancels(a.end.value(), a.start.value())
+    rational.add_keeps_order(a.start.value(), rational.whole(0), a.value().width())
+  }
+
+  width = a.width()
+  is_same(Interval(a.start, a.start.add(width)), a) and (width.sign() < 0) == a.is_reversed()
+}
+
+// Negating never turns a variation into an adjustment or back, and doesn't change its width.
+pub proof fn negation_keeps_the_direction(a: Interval) {
+  claim a.neg().is_reversed() == a.is_reversed()
+  claim a.neg().value().width() == a.value().width()
+}
+
 // Every interval has an additive inverse, so any addition can be undone.
 pub fn addition_can_be_undone(a: Interval, b: Interval) -> Bool {
   claim result by {

@@ -5,6 +5,7 @@ test "the laws run to their end" (first: Sample, second: Sample, third: Sample) 
   (a, b, c) = (first.interval(), second.interval(), third.interval())
   (known, target) = (a.forward(), b.forward())
 
+  expect width_shows_the_direction(a)
   expect addition_can_be_undone(a, b)
   expect sum_solution_is_the_widest(a, b, c)
   expect sum_allowance_is_safe(known, target, a.start, solve_sum(known, target).interval().start)

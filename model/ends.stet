@@ -12,6 +12,10 @@ pub spec fn Ends.add(self, other: Ends) -> Ends {
   Ends { start: @start.add(other.start), end: @end.add(other.end) }
 }
 
+pub spec fn Ends.neg(self) -> Ends { Ends { start: @end.neg(), end: @start.neg() } }
+
+pub spec fn Ends.width(self) -> Rational { @end.add(@start.neg()) }
+
 pub spec fn Ends.includes(self, inner: Ends) -> Bool {
   @start.is_at_most(inner.start) and inner.end.is_at_most(@end)
 }

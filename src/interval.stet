@@ -17,13 +17,22 @@ pub spec fn Interval.value(self) -> Ends { Ends { start: @start.value(), end: @e
 pub fn Interval.new(start: Fraction, end: Fraction) -> Interval { Interval { start, end } }
 
 pub fn Interval.from_ints(start: Int, end: Int) -> Interval {
+  claim result.value() == Ends { start: rational.whole(start), end: rational.whole(end) }
+
   Interval(Fraction.from_int(start), Fraction.from_int(end))
 }
 
-pub fn Interval.point(value: Fraction) -> Interval { Interval(value, value) }
+pub fn Interval.point(value: Fraction) -> Interval {
+  claim result.start == value and result.end == value
+
+  Interval(value, value)
+}
 
 // Returns center ± radius, which is reversed if the radius is negative.
 pub fn Interval.around(center: Fraction, radius: Fraction) -> Interval {
+  claim result.start.value() == center.value().add(radius.value().neg())
+  claim result.end.value() == center.value().add(radius.value())
+
   Interval(center.sub(radius), center.add(radius))
 }
 
@@ -35,16 +44,32 @@ pub fn Interval.is_reversed(self) -> Bool {
 }
 
 // Returns the smaller end.
-pub fn Interval.low(self) -> Fraction { @start.min(@end) }
+pub fn Interval.low(self) -> Fraction {
+  claim result.value() == @start.value().min(@end.value())
+
+  @start.min(@end)
+}
 
 // Returns the larger end.
-pub fn Interval.high(self) -> Fraction { @start.max(@end) }
+pub fn Interval.high(self) -> Fraction {
+  claim result.value() == @start.value().max(@end.value())
+
+  @start.max(@end)
+}
 
 // Swaps the ends, which turns a variation into an adjustment and back. Kaucher calls it the dual.
-pub fn Interval.flip(self) -> Interval { Interval(@end, @start) }
+pub fn Interval.flip(self) -> Interval {
+  claim result.start == @end and result.end == @start
+
+  Interval(@end, @start)
+}
 
 // Returns the same ends, with the smaller one first.
-pub fn Interval.forward(self) -> Interval { Interval(@low(), @high()) }
+pub fn Interval.forward(self) -> Interval {
+  claim not result.is_reversed() and (result == self or result == @flip())
+
+  Interval(@low(), @high())
+}
 
 // Whether a number is at or between the ends, whichever way they run.
 pub fn Interval.touches(self, number: Fraction) -> Bool {
@@ -104,14 +129,26 @@ pub fn Interval.sum(parts: [Interval]) -> Interval {
 pub fn Interval.opposite(self) -> Interval { Interval(@start.neg(), @end.neg()) }
 
 // Returns this interval times -1, which keeps its direction: [1, 2] gives [-2, -1].
-pub fn Interval.neg(self) -> Interval { @opposite().flip() }
+pub fn Interval.neg(self) -> Interval {
+  claim result.value() == @value().neg()
+
+  @opposite().flip()
+}
 
 // This is ordinary interval subtraction, in which the two variations add up, as they do in the
 // clearance between a hole and a pin. To undo an addition, add the `opposite`.
-pub fn Interval.sub(self, other: Interval) -> Interval { @add(other.neg()) }
+pub fn Interval.sub(self, other: Interval) -> Interval {
+  claim result.value() == @value().add(other.value().neg())
+
+  @add(other.neg())
+}
 
 // Returns end - start, which is negative if the interval is reversed.
-pub fn Interval.width(self) -> Fraction { @end.sub(@start) }
+pub fn Interval.width(self) -> Fraction {
+  claim result.value() == @value().width()
+
+  @end.sub(@start)
+}
 
 // Where an interval lies about zero. One that has an end on each side either rises or falls through
 // it. An end that is zero goes with the other end.

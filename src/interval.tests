@@ -91,6 +91,21 @@ test "ordinary subtraction widens, where the opposite cancels" {
   expect part.opposite() == span(-1, -2) and part.add(part.opposite()) == span(0, 0)
 }
 
+test "widths, negations and differences follow the ends, whichever way they run" {
+  (start, end) = (each(-3..=3), each(-3..=3))
+  interval = span(start, end)
+  expect interval.width() == Fraction.from_int(end - start)
+  expect interval.neg() == span(-end, -start)
+  expect span(10, 20).sub(interval) == span(10 - end, 20 - start)
+  expect span(20, 10).sub(interval) == span(20 - end, 10 - start)
+}
+
+test "negating multiplies by -1, and subtracting adds the widths" (first: Sample, second: Sample) {
+  (a, b) = (first.interval(), second.interval())
+  expect a.neg() == a.mul(span(-1, -1))
+  expect a.sub(b).width() == a.width().add(b.width())
+}
+
 test "any addition can be undone" (first: Sample, second: Sample) {
   (a, b) = (first.interval(), second.interval())
   expect a.add(b).add(b.opposite()) == a
