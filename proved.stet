@@ -115,6 +115,27 @@ pub fn sum_adjustment_is_enough(known: Interval, target: Interval, measured: Fra
   range.touches(setting) and target.touches(measured.add(setting))
 }
 
+// An adjustment asks for no more than is needed. Take any setting that suits the smallest known
+// part, and any that suits the largest: they differ, and all of the adjustment lies between them.
+pub fn sum_adjustment_is_needed(
+  known: Interval,
+  target: Interval,
+  for_smallest: Fraction,
+  for_largest: Fraction,
+) -> Bool {
+  require not known.is_reversed(), not target.is_reversed()
+  claim result
+
+  :adjustment(range) = solve_sum(known, target) else return true
+  if not target.touches(known.start.add(for_smallest)) { return true }
+  if not target.touches(known.end.add(for_largest)) { return true }
+
+  proof rational.add_keeps_order(known.start.value(), range.start.value(), for_smallest.value())
+  proof rational.add_keeps_order(known.end.value(), for_largest.value(), range.end.value())
+  settings = Interval(for_smallest, for_largest)
+  for_smallest != for_largest and settings.touches(range.start) and settings.touches(range.end)
+}
+
 // A last factor keeps a product within its target exactly if the solution includes that factor.
 pub fn product_solution_is_the_widest(known: Interval, target: Interval, factor: Interval) -> Bool {
   require not known.touches(Fraction.from_int(0))
@@ -172,4 +193,29 @@ pub fn product_adjustment_is_enough(known: Interval, target: Interval, measured:
   }
 
   range.touches(setting) and target.touches(measured.mul(setting))
+}
+
+// A product's adjustment asks for no more than is needed either, in the same sense as a sum's.
+pub fn product_adjustment_is_needed(
+  known: Interval,
+  target: Interval,
+  for_smallest: Fraction,
+  for_largest: Fraction,
+) -> Bool {
+  require not known.is_reversed(), not target.is_reversed()
+  require not known.touches(Fraction.from_int(0))
+  claim succeeds and result
+
+  :adjustment(range) = solve_product(known, target) else return true
+  if not target.touches(known.start.mul(for_smallest)) { return true }
+  if not target.touches(known.end.mul(for_largest)) { return true }
+
+  proof ends.fitting_factors_reach_the_ends(
+    known.value(),
+    range.value(),
+    for_smallest.value(),
+    for_largest.value(),
+  )
+  settings = Interval(for_smallest, for_largest)
+  for_smallest != for_largest and settings.touches(range.start) and settings.touches(range.end)
 }

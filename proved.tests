@@ -17,3 +17,13 @@ test "the laws run to their end" (first: Sample, second: Sample, third: Sample) 
   expect product_allowance_is_safe(known, target, a.start, factor)
   expect product_adjustment_is_enough(known, target, a.start)
 }
+
+// These laws say nothing about settings that don't fit, so this gives them ones that do.
+test "the laws of what's needed run to their end" (first: Sample, second: Sample) {
+  (known, goal) = (first.interval().forward(), second.interval().start)
+  target = each(second.interval().forward(), Interval.point(goal))
+  expect sum_adjustment_is_needed(known, target, goal.sub(known.start), goal.sub(known.end))
+
+  gains = known.inverse() catch _ { return }
+  expect product_adjustment_is_needed(known, target, goal.mul(gains.start), goal.mul(gains.end))
+}

@@ -166,3 +166,27 @@ pub proof fn scaling_keeps_inclusion(factor: Ends, x: Ends, y: Ends) {
   mul_cancels(x, factor)
   mul_cancels(y, factor)
 }
+
+// Each end of known × x is an end of `known` times an end of x. So if a and b bring the two ends of
+// `known` within that product, one of them is at least x's start, and one is at most its end.
+pub proof fn fitting_factors_reach_the_ends(known: Ends, x: Ends, a: Rational, b: Rational) {
+  require known.avoids_zero()
+  require known.mul(x).includes(point(known.start.mul(a)))
+  require known.mul(x).includes(point(known.end.mul(b)))
+  claim x.start.is_at_most(a) or x.start.is_at_most(b)
+  claim a.is_at_most(x.end) or b.is_at_most(x.end)
+
+  product_away_from_zero(known, x)
+  product_away_from_zero(known.flip(), x.flip())
+  if known.start.sign() > 0 {
+    rational.mul_keeps_order(known.start, x.start, a)
+    rational.mul_keeps_order(known.start, a, x.end)
+    rational.mul_keeps_order(known.end, x.start, b)
+    rational.mul_keeps_order(known.end, b, x.end)
+  } else {
+    rational.mul_turns_order(known.start, x.start, a)
+    rational.mul_turns_order(known.start, a, x.end)
+    rational.mul_turns_order(known.end, x.start, b)
+    rational.mul_turns_order(known.end, b, x.end)
+  }
+}

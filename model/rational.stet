@@ -229,7 +229,7 @@ pub proof fn totals_keep_order(lower: [Rational], upper: [Rational]) {
   }
 }
 
-proof fn mul_turns_order(c: Rational, a: Rational, b: Rational) {
+pub proof fn mul_turns_order(c: Rational, a: Rational, b: Rational) {
   require c.sign() < 0
   claim c.mul(b).is_at_most(c.mul(a)) == a.is_at_most(b)
 
