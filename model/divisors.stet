@@ -81,3 +81,40 @@ pub proof fn lowest_terms_are_unique(a: Int, b: Int, c: Int, d: Int) {
   lowest_denominator_is_least(a, b, c, d)
   lowest_denominator_is_least(c, d, a, b)
 }
+
+// The gcd of a and b divides any two sums of their multiples, so it divides the gcd of those too.
+proof fn mixing_never_lowers_gcd(a: Int, b: Int, for_x: Pair, for_y: Pair, x: Int, y: Int) {
+  require b >= 0, y >= 0, x == for_x.x * a + for_x.y * b, y == for_y.x * a + for_y.y * b
+  claim gcd(x, y) == 0 or 0 < gcd(a, b) <= gcd(x, y)
+
+  (rest, weights) = (cofactors(a, b), bezout(x, y))
+  x_rest = for_x.x * rest.x + for_x.y * rest.y
+  y_rest = for_y.x * rest.x + for_y.y * rest.y
+  prove x == x_rest * gcd(a, b) and y == y_rest * gcd(a, b)
+  prove gcd(x, y) == (weights.x * x_rest + weights.y * y_rest) * gcd(a, b)
+}
+
+// A matrix whose determinant is 1 or -1 has an inverse in whole numbers, so each pair is a mix of
+// the other.
+pub proof fn reversible_steps_keep_gcd(a: Int, b: Int, p: Int, q: Int, r: Int, s: Int) {
+  require b >= 0, p * s - q * r == 1 or p * s - q * r == -1
+
+  spec x = a * s - b * q
+  spec y = b * p - a * r
+  claim gcd(max(x, -x), max(y, -y)) == gcd(a, b)
+
+  (i, j) = (if x < 0 { -1 } else { 1 }, if y < 0 { -1 } else { 1 })
+  d = p * s - q * r
+  (u, v) = (max(x, -x), max(y, -y))
+  prove u == i * x and v == j * y and x == i * u and y == j * v
+  prove d * a == p * x + q * y and d * b == r * x + s * y
+  mixing_never_lowers_gcd(a, b, Pair { x: i * s, y: -i * q }, Pair { x: -j * r, y: j * p }, u, v)
+  mixing_never_lowers_gcd(
+    u,
+    v,
+    Pair { x: d * i * p, y: d * j * q },
+    Pair { x: d * i * r, y: d * j * s },
+    a,
+    b,
+  )
+}
