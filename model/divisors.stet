@@ -57,6 +57,18 @@ pub proof fn cofactors_are_coprime(a: Int, b: Int) {
   coprime_by_bezout(rest.x, rest.y, weights.x, weights.y)
 }
 
+pub proof fn canceling_leaves_coprime(a: Int, b: Int) {
+  require b > 0
+
+  spec common = gcd(a, b)
+  claim a.floor_mod(common) == 0 and b.floor_mod(common) == 0
+  claim gcd(a.floor_div(common), b.floor_div(common)) == 1
+
+  rest = cofactors(a, b)
+  prove a.floor_div(common) == rest.x and b.floor_div(common) == rest.y
+  cofactors_are_coprime(a, b)
+}
+
 pub proof fn negation_stays_coprime(a: Int, b: Int) {
   require b > 0, gcd(a, b) == 1
   claim gcd(-a, b) == 1
@@ -92,6 +104,14 @@ proof fn mixing_never_lowers_gcd(a: Int, b: Int, for_x: Pair, for_y: Pair, x: In
   y_rest = for_y.x * rest.x + for_y.y * rest.y
   prove x == x_rest * gcd(a, b) and y == y_rest * gcd(a, b)
   prove gcd(x, y) == (weights.x * x_rest + weights.y * y_rest) * gcd(a, b)
+}
+
+pub proof fn gcd_ignores_sign(a: Int, b: Int) {
+  require b >= 0
+  claim gcd(-a, b) == gcd(a, b)
+
+  mixing_never_lowers_gcd(a, b, Pair { x: -1, y: 0 }, Pair { x: 0, y: 1 }, -a, b)
+  mixing_never_lowers_gcd(-a, b, Pair { x: -1, y: 0 }, Pair { x: 0, y: 1 }, a, b)
 }
 
 // A matrix whose determinant is 1 or -1 has an inverse in whole numbers, so each pair is a mix of

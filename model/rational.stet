@@ -83,6 +83,13 @@ pub proof fn same_ratio(a: Rational, b: Rational, top: Int, bottom: Int) {
   divisors.lowest_terms_are_unique(a.top, a.bottom, b.top, b.bottom)
 }
 
+pub proof fn ratio_in_lowest_terms(top: Int, bottom: Int) {
+  require bottom > 0, gcd(top, bottom) == 1
+  claim ratio(top, bottom) == Rational { top, bottom }
+
+  same_ratio(ratio(top, bottom), Rational { top, bottom }, top, bottom)
+}
+
 // A sum or a product can be worked out from any ratio for `a`, in lowest terms or not.
 proof fn any_ratio_will_do(a: Rational, top: Int, bottom: Int, b: Rational) {
   require bottom > 0, a.is_ratio(top, bottom)

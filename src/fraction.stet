@@ -3,18 +3,30 @@
 part fraction_text
 
 import big { Integer }
+import ../model/divisors
 import ../model/rational { Rational }
+import ./euclid
 
 // A fraction is kept in lowest terms with a positive denominator, so that `==` compares values.
 pub type Fraction { pub readonly numerator: Integer, pub readonly denominator: Integer }
   claim @denominator.sign() > 0
+  claim divisors.gcd(@numerator.value(), @denominator.value()) == 1
 
 Fraction is Equal
 
-// The number that a fraction stands for, which is what claims compare. That equal values are also
-// `==` rests on big's gcd being the greatest divisor, which is only tested.
+// The number that a fraction stands for, which is what claims compare.
 pub spec fn Fraction.value(self) -> Rational {
   rational.ratio(@numerator.value(), @denominator.value())
+}
+
+// Two fractions are `==` exactly if they stand for the same number.
+pub proof fn Fraction.equals_by_value(self, other: Fraction) {
+  claim (self == other) == (@value() == other.value())
+
+  @numerator.equals_by_value(other.numerator)
+  @denominator.equals_by_value(other.denominator)
+  rational.ratio_in_lowest_terms(@numerator.value(), @denominator.value())
+  rational.ratio_in_lowest_terms(other.numerator.value(), other.denominator.value())
 }
 
 pub fn Fraction.from_int(whole: Int) -> Fraction {
@@ -43,7 +55,7 @@ pub fn Fraction.from_big_ratio(numerator: Integer, denominator: Integer) -> Frac
   in_lowest_terms(numerator, denominator)
 }
 
-fn in_lowest_terms(numerator: Integer, denominator: Integer) -> Fraction {
+fn in_lowest_terms(take numerator: Integer, take denominator: Integer) -> Fraction {
   proved require denominator.value() > 0
   claim result.value() == rational.ratio(numerator.value(), denominator.value()) by {
     rational.equal_ratios(
@@ -54,14 +66,22 @@ fn in_lowest_terms(numerator: Integer, denominator: Integer) -> Fraction {
     )
   }
 
-  common = numerator.magnitude.gcd(denominator.magnitude).to_integer()
+  proof divisors.gcd_ignores_sign(numerator.value(), denominator.value())
+  common = euclid.gcd(numerator.magnitude, denominator.magnitude).to_integer()
+  if common.to_int() == 1 { return Fraction { numerator, denominator } }
+
+  proof divisors.canceling_leaves_coprime(numerator.value(), denominator.value())
   Fraction { numerator: cancel(numerator, common), denominator: cancel(denominator, common) }
 }
 
 fn cancel(number: Integer, factor: Integer) -> Integer {
-  division = divide(number, factor)
-  if not division.remainder.is_zero() { panic("a gcd divides both of its numbers") }
-  division.quotient
+  proved require factor.value() > 0, number.value().floor_mod(factor.value()) == 0
+  claim result.value() == number.value().floor_div(factor.value())
+
+  match (number.to_int(), factor.to_int()) {
+    (some(small), some(small_factor)) => Integer.from_int(small.floor_div(small_factor))
+    else => divide(number, factor).quotient
+  }
 }
 
 fn divide(number: Integer, divisor: Integer) -> big.Division {
@@ -98,6 +118,7 @@ pub fn Fraction.neg(self) -> Fraction {
     rational.same_ratio(result.value(), @value().neg(), -@numerator.value(), @denominator.value())
   }
 
+  proof divisors.negation_stays_coprime(@numerator.value(), @denominator.value())
   Fraction { numerator: @numerator.neg(), denominator: @denominator }
 }
 

@@ -9,6 +9,12 @@ test "a fraction is kept in lowest terms, with its sign on top" {
   expect ratio(0, -5) == Fraction.from_int(0)
 }
 
+test "a common factor of any size is canceled" (top: Integer, bottom: Integer, factor: Integer) {
+  if factor.is_zero() { return }
+  expect Fraction.from_big_ratio(top.mul(factor), bottom.mul(factor))
+    == Fraction.from_big_ratio(top, bottom)
+}
+
 test "nothing is divided by zero" {
   zero = Fraction.from_int(0)
   expect Fraction.from_ratio(each(0, 1), 0) is none
