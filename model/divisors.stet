@@ -77,6 +77,18 @@ pub proof fn negation_stays_coprime(a: Int, b: Int) {
   coprime_by_bezout(-a, b, -weights.x, weights.y)
 }
 
+pub proof fn swapping_stays_coprime(a: Int, b: Int) {
+  require b > 0, gcd(a, b) == 1
+  claim if a < 0 { gcd(-b, -a) == 1 } else { gcd(b, a) == 1 }
+
+  weights = bezout(a, b)
+  if a < 0 {
+    coprime_by_bezout(-b, -a, -weights.y, -weights.x)
+  } else {
+    coprime_by_bezout(b, a, weights.y, weights.x)
+  }
+}
+
 // If a/b is in lowest terms and equals c/d, then d is a multiple of b.
 proof fn lowest_denominator_is_least(a: Int, b: Int, c: Int, d: Int) {
   require b > 0, d > 0, gcd(a, b) == 1, a * d == c * b

@@ -16,8 +16,8 @@ pub fn gcd(first: Nat, second: Nat) -> Nat {
     invariant divisors.gcd(a.value(), b.value()) == divisors.gcd(first.value(), second.value())
     decreases b.value()
 
-    if (a.magnitude.to_u64(), b.magnitude.to_u64()) is (some(x), some(y)) {
-      return Nat.from_u64(word_gcd(x, y))
+    if (a.to_i128(), b.to_i128()) is (some(x), some(y)) {
+      return Integer.from_i128(two_word_gcd(x, y)).magnitude
     }
 
     (a, b) = skip_ahead(a, b) else {
@@ -40,6 +40,23 @@ fn word_gcd(first: u64, second: u64) -> u64 {
   }
 
   a
+}
+
+fn two_word_gcd(first: i128, second: i128) -> i128 {
+  proved require first >= 0 and second >= 0
+  claim result == divisors.gcd(first, second)
+
+  var a = first, b = second
+  while b > u64.max_value() {
+    invariant a >= 0 and b >= 0 and divisors.gcd(a, b) == divisors.gcd(first, second)
+    decreases (a + b, b)
+
+    quotient = rough_quotient(a, b)
+    proof divisors.reversible_steps_keep_gcd(a, b, quotient, 1, 1, 0)
+    (a, b) = (b, take_away(a, b, quotient))
+  }
+
+  if b == 0 { a } else { word_gcd(u64(b), u64(a % b)) }
 }
 
 // This is Lehmer's method, which takes dozens of Euclid's steps in one pass over the numbers. It
@@ -90,9 +107,7 @@ fn guess_steps(a: i128, b: i128) -> Steps {
     quotient = rough_quotient(x, y)
     prove (p * quotient + q) * y <= a and (r * quotient + s) * y <= b
     steps = Steps { p: p * quotient + q, q: p, r: r * quotient + s, s: r }
-
-    // This is proved never to wrap. The plain operators' guards on an i128 would slow the loop.
-    (x, y) = (y, x -% y *% i128(quotient))
+    (x, y) = (y, take_away(x, y, quotient))
   }
 
   steps
@@ -105,4 +120,12 @@ fn rough_quotient(x: i128, y: i128) -> Int {
   claim result >= 0 and y * result <= x and (result == 0) == (x < y)
 
   if x < y { 0 } else { max(Int(u64(x >> 64) / (u64(y >> 64) + 1)), 1) }
+}
+
+// This never wraps. The plain operators' guards on an i128 would slow the loops that call it.
+fn take_away(x: i128, y: i128, times: Int) -> i128 {
+  proved require 0 <= y * times <= x
+  claim result == x - y * times
+
+  x -% y *% i128(times)
 }

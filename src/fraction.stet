@@ -155,7 +155,11 @@ pub fn Fraction.inverse(self) -> Fraction? {
     }
   }
 
-  Fraction.from_big_ratio(@denominator, @numerator)
+  if @numerator.is_zero() { return none }
+
+  // The terms have no common factor, so there's nothing to cancel.
+  proof divisors.swapping_stays_coprime(@numerator.value(), @denominator.value())
+  Fraction { numerator: @denominator.mul_int(@sign()), denominator: @numerator.abs() }
 }
 
 // Returns none if the divisor is zero.
