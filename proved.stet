@@ -49,10 +49,37 @@ pub fn addition_can_be_undone(a: Interval, b: Interval) -> Bool {
   is_same(b.add(opposite), Interval.from_ints(0, 0)) and is_same(a.add(b).add(opposite), a)
 }
 
+// The laws compare intervals as a user does, by `==`.
 fn is_same(a: Interval, b: Interval) -> Bool {
-  claim result == (a.value() == b.value())
+  claim result == (a.value() == b.value()) by { a.equals_by_value(b) }
 
-  a.includes(b) and b.includes(a)
+  a == b
+}
+
+// A solution that's put back is `==` to the target, and no other interval's sum is.
+pub fn only_the_solution_gives_the_sum(known: Interval, target: Interval, other: Interval) -> Bool {
+  claim result by {
+    rational.add_cancels(other.start.value(), known.start.value())
+    rational.add_cancels(other.end.value(), known.end.value())
+  }
+
+  range = solve_sum(known, target).interval()
+  is_same(known.add(range), target) and is_same(known.add(other), target) == is_same(other, range)
+}
+
+// The same goes for a product.
+pub fn only_the_solution_gives_the_product(
+  known: Interval,
+  target: Interval,
+  other: Interval,
+) -> Bool {
+  require not known.touches(Fraction.from_int(0))
+  claim succeeds and result
+
+  range = solve_product(known, target).interval()
+  proof ends.mul_cancels(other.value(), known.value())
+  proof ends.mul_cancels(range.value(), known.value())
+  is_same(known.mul(range), target) and is_same(known.mul(other), target) == is_same(other, range)
 }
 
 // If each part of a stack measures within its own tolerance, the stack measures within their sum.

@@ -7,12 +7,14 @@ test "the laws run to their end" (first: Sample, second: Sample, third: Sample) 
 
   expect width_shows_the_direction(a)
   expect addition_can_be_undone(a, b)
+  expect only_the_solution_gives_the_sum(a, b, c)
   expect sum_solution_is_the_widest(a, b, c)
   expect sum_allowance_is_safe(known, target, a.start, solve_sum(known, target).interval().start)
   expect sum_adjustment_is_enough(known, target, a.start)
 
   if known.touches(Fraction.from_int(0)) { return }
   factor = solve_product(known, target).interval().start
+  expect only_the_solution_gives_the_product(a, b, c)
   expect product_solution_is_the_widest(a, b, c)
   expect product_allowance_is_safe(known, target, a.start, factor)
   expect product_adjustment_is_enough(known, target, a.start)

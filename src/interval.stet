@@ -14,6 +14,14 @@ pub data Interval { start: Fraction, end: Fraction }
 // The numbers that the ends stand for, which is what claims compare.
 pub spec fn Interval.value(self) -> Ends { Ends { start: @start.value(), end: @end.value() } }
 
+// Two intervals are `==` exactly if their ends stand for the same numbers.
+pub proof fn Interval.equals_by_value(self, other: Interval) {
+  claim (self == other) == (@value() == other.value())
+
+  @start.equals_by_value(other.start)
+  @end.equals_by_value(other.end)
+}
+
 pub fn Interval.new(start: Fraction, end: Fraction) -> Interval { Interval { start, end } }
 
 pub fn Interval.from_ints(start: Int, end: Int) -> Interval {
