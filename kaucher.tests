@@ -49,6 +49,13 @@ test "putting a solution back gives exactly the target" (first: Sample, second: 
   expect known.mul(solve_product(known, target).interval()) == target
 }
 
+test "ends with thousands of digits are solved for exactly" {
+  known = Interval.parse("[1.{"37".repeat(3000)}, 2.{"518".repeat(2000)}]")
+  target = Interval.parse("[-1/{"9".repeat(6000)}, {"123".repeat(2000)}/7]")
+  expect known.add(solve_sum(known, target).interval()) == target
+  expect known.mul(solve_product(known, target).interval()) == target
+}
+
 // The rest checks what an answer means on the bench, with single numbers and no interval
 // arithmetic.
 

@@ -75,6 +75,7 @@ test "other text is refused" {
     "1 1/2",
     "1.2.3",
     "1,5",
+    "- 1",
     "--1",
     "-+1",
     "+-1",
@@ -87,6 +88,11 @@ test "other text is refused" {
   expect Fraction.parse(text) fails NotAFraction { .. }
 }
 
+test "a failure quotes the text that was refused" {
+  message = "{Fraction.parse("1e3")}" catch e { "{e}" }
+  expect message == "\"1e3\" isn't a number such as 12, -0.05 or 3/8"
+}
+
 test "a fraction prints as a decimal only if that's exact" {
   expect "{ratio(0, 1)}" == "0"
   expect "{ratio(-100, 1)}" == "-100"
@@ -94,6 +100,14 @@ test "a fraction prints as a decimal only if that's exact" {
   expect "{ratio(1, 1024)}" == "0.0009765625"
   expect "{ratio(201, 2)}" == "100.5"
   expect "{ratio(-1, 30)}" == "-1/30"
+}
+
+test "a decimal that ends is printed with just the places that it needs" (twos: u8, fives: u8) {
+  bottom = Integer.from_int(5).pow(fives).shl(twos)
+  fraction = Fraction.parse("1/{bottom}")
+  text = "{fraction}"
+  expect (text.cut('.').1 else "").size == max(twos, fives)
+  expect Fraction.parse(text) == fraction
 }
 
 test "a printed fraction reads back the same" (top: Integer, bottom: Integer, places: u8) {

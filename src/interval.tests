@@ -61,6 +61,17 @@ test "other text is refused" {
   expect Interval.parse(text) fails NotAnInterval { .. }
 }
 
+test "a tolerance that's negative or has a unit is refused, and the failure quotes it" {
+  text = "10 {each("±", "+/-")} {each("-0.1", "-1/8", "5%", "1 mm", "1 ± 1")}"
+  message = "{Interval.parse(text)}" catch e { "{e}" }
+  expect message == "\"{text}\" isn't an interval such as [9.9, 10.1], 10 ± 0.1 or 10"
+}
+
+test "a tolerance reaches as far each way, even across zero" (center: i32, radius: u32) {
+  expect Interval.parse("{center} {each("±", "+/-")} {radius}")
+    == span(Int(center) - radius, Int(center) + radius)
+}
+
 test "a printed interval reads back the same" (sample: Sample) {
   interval = sample.interval()
   expect Interval.parse("{interval}") == interval
@@ -181,4 +192,9 @@ test "division is refused just when the divisor touches zero, whichever way it r
     expect divisor.mul(divisor.inverse()) == span(1, 1)
     expect dividend.div(divisor).mul(divisor.flip()) == dividend
   }
+}
+
+test "a refused division names the divisor as it was given" {
+  message = "{span(1, 2).div(span(3, -1))}" catch e { "{e}" }
+  expect message == "can't divide by \"[3, -1]\", which touches zero"
 }

@@ -19,6 +19,8 @@ Interval is Shown {
 // Reads "[9.9, 10.1]", "10 ± 0.1", "10 +/- 0.1" or a point such as "10". The numbers are those of
 // `Fraction.parse`. Only the first form can be reversed, as in "[10.1, 9.9]".
 pub fn Interval.parse(text: Str) -> Interval fails NotAnInterval {
+  claim if succeeds and result.is_reversed() { text.trim().starts_with("[") }
+
   read_interval(text.trim()) else fail NotAnInterval { text }
 }
 
