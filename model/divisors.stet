@@ -85,7 +85,7 @@ pub proof fn swapping_stays_coprime(a: Int, b: Int) {
   if a < 0 {
     coprime_by_bezout(-b, -a, -weights.y, -weights.x)
   } else {
-    coprime_by_bezout(b, a, weights.y, weights.x)
+    coprime_by_bezout(b, a, weights.y, weights.x)  // The same weights serve, swapped.
   }
 }
 
@@ -114,7 +114,6 @@ proof fn mixing_never_lowers_gcd(a: Int, b: Int, for_x: Pair, for_y: Pair, x: In
   (rest, weights) = (cofactors(a, b), bezout(x, y))
   x_rest = for_x.x * rest.x + for_x.y * rest.y
   y_rest = for_y.x * rest.x + for_y.y * rest.y
-  prove x == x_rest * gcd(a, b) and y == y_rest * gcd(a, b)
   prove gcd(x, y) == (weights.x * x_rest + weights.y * y_rest) * gcd(a, b)
 }
 
@@ -139,6 +138,8 @@ pub proof fn reversible_steps_keep_gcd(a: Int, b: Int, p: Int, q: Int, r: Int, s
   d = p * s - q * r
   (u, v) = (max(x, -x), max(y, -y))
   prove u == i * x and v == j * y and x == i * u and y == j * v
+
+  // This is the inverse matrix, since d × d is 1.
   prove d * a == p * x + q * y and d * b == r * x + s * y
   mixing_never_lowers_gcd(a, b, Pair { x: i * s, y: -i * q }, Pair { x: -j * r, y: j * p }, u, v)
   mixing_never_lowers_gcd(

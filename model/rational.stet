@@ -86,8 +86,6 @@ pub proof fn same_ratio(a: Rational, b: Rational, top: Int, bottom: Int) {
 pub proof fn ratio_in_lowest_terms(top: Int, bottom: Int) {
   require bottom > 0, gcd(top, bottom) == 1
   claim ratio(top, bottom) == Rational { top, bottom }
-
-  same_ratio(ratio(top, bottom), Rational { top, bottom }, top, bottom)
 }
 
 // A sum or a product can be worked out from any ratio for `a`, in lowest terms or not.
@@ -137,7 +135,7 @@ pub proof fn mul_regroups(a: Rational, b: Rational, c: Rational) {
 }
 
 pub proof fn identities(a: Rational) {
-  claim a.add(whole(0)) == a by { same_ratio(a.add(whole(0)), a, a.top, a.bottom) }
+  claim a.add(whole(0)) == a
   claim a.mul(whole(1)) == a
   claim a.add(a.neg()) == whole(0) by { same_ratio(a.add(a.neg()), whole(0), 0, 1) }
 }

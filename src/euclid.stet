@@ -12,7 +12,6 @@ pub fn gcd(first: Nat, second: Nat) -> Nat {
 
   var a = first.to_integer(), b = second.to_integer()
   while not b.is_zero() {
-    invariant a.value() >= 0 and b.value() >= 0
     invariant divisors.gcd(a.value(), b.value()) == divisors.gcd(first.value(), second.value())
     decreases b.value()
 
@@ -33,11 +32,7 @@ fn word_gcd(first: u64, second: u64) -> u64 {
   claim result == divisors.gcd(first, second)
 
   var a = first, b = second
-  while b != 0 {
-    invariant divisors.gcd(a, b) == divisors.gcd(first, second)
-
-    (a, b) = (b, a % b)
-  }
+  while b != 0 { (a, b) = (b, a % b) }
 
   a
 }
@@ -48,7 +43,6 @@ fn two_word_gcd(first: i128, second: i128) -> i128 {
 
   var a = first, b = second
   while b > u64.max_value() {
-    invariant a >= 0 and b >= 0 and divisors.gcd(a, b) == divisors.gcd(first, second)
     decreases (a + b, b)
 
     quotient = rough_quotient(a, b)

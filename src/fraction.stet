@@ -25,7 +25,11 @@ pub proof fn Fraction.equals_by_value(self, other: Fraction) {
 
   @numerator.equals_by_value(other.numerator)
   @denominator.equals_by_value(other.denominator)
+
+  // Being in lowest terms, this fraction has the same terms as its value.
   rational.ratio_in_lowest_terms(@numerator.value(), @denominator.value())
+
+  // So does the other.
   rational.ratio_in_lowest_terms(other.numerator.value(), other.denominator.value())
 }
 
@@ -181,5 +185,5 @@ proof fn by_terms(x: Fraction, y: Fraction) {
   claim x.value().mul(y.value()) == rational.ratio(a * c, b * d)
 
   rational.order_of_ratios(a, b, c, d)
-  rational.arithmetic_of_ratios(a, b, c, d)
+  rational.arithmetic_of_ratios(a, b, c, d)  // This gives the sum and the product.
 }
