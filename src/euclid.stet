@@ -40,6 +40,7 @@ fn word_gcd(first: u64, second: u64) -> u64 {
 fn two_word_gcd(first: i128, second: i128) -> i128 {
   proved require first >= 0 and second >= 0
   claim result == divisors.gcd(first, second)
+  claim never panics
 
   var a = first, b = second
   while b > u64.max_value() {
