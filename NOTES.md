@@ -10,12 +10,13 @@
 ## Rules that must always hold
 1. Nothing is ever rounded, and no number is too large.
 2. Any addition can be undone: every interval has an opposite, and the two add up to zero.
-3. If I put a solution back into my sum or product, I get exactly my target.
+3. If I put a solution back into my sum or product, I get exactly my target, and `==` says so.
 4. An answer is called an adjustment if its ends are reversed, and an allowance if they aren't.
 5. A part within its allowance never takes my assembly out of tolerance, and an adjustment always
-   has a setting that brings it in.
+   has a setting that brings it in. An adjustment asks for no more range than is needed.
 6. Division is refused if the divisor touches zero, whichever way it runs, and never otherwise.
 7. A meet is the largest interval inside both, and a join is the smallest that includes both.
+8. The sum of a stack counts every one of its parts.
 
 ## Other rules
 - A fraction prints as a decimal if that ends, and otherwise as a ratio, so 3/8 prints as `0.375`.

@@ -64,15 +64,26 @@ A `Fraction` comes from `parse` (`12`, `-0.05` or `3/8`), `from_int`, `from_rati
 ## What's proved
 These hold for numbers of every size, in every call that returns. The claims are beside the code and in proved.stet, and model/ defines the mathematics that they're stated in.
 - Arithmetic and comparison of fractions are exact.
+- Every fraction is in lowest terms, so two fractions, or two intervals, are `==` exactly if their values are the same.
+- `Interval.sum` adds up the starts and the ends of all its parts, however many there are. If each part measures within its own tolerance, the stack measures within their sum.
+- `neg` negates and swaps the ends, which keeps the direction and the width, and `sub` adds that. `width` is end - start, and is negative for just the reversed intervals.
+- `from_ints`, `point`, `around`, `low`, `high`, `flip`, `forward` and `touches` do what the table above says.
 - Every interval and its opposite add up to zero, so any addition can be undone.
-- Putting a solution back into its sum or product gives exactly the target's values.
+- Putting a solution back into its sum or product gives an interval that's `==` to the target, and putting in any other interval doesn't.
 - An answer is an adjustment if its ends are reversed, and otherwise an allowance.
 - A last part keeps the sum or product within its target exactly if the solution includes that part.
 - If the known part and the target run forward, then whatever value the known part has, every value of an allowance meets the target, and so does some setting of an adjustment.
+- In that case, an adjustment also asks for no more range than is needed. Take any setting that suits the smallest known part, and any that suits the largest: they differ, and all of the adjustment lies between them.
 - `div`, `inverse` and `solve_product` fail if the divisor touches zero, and never otherwise.
 - `mul` agrees with Lakeyev's formula for Kaucher's product.
 - Inclusion is an order that flipping turns around. A meet is the largest interval inside both, and a join is the smallest around both.
+- Only text that starts with a bracket can be read as a reversed interval, so `10 ± -0.1` can't become an adjustment.
 
-**Checked on every call:** the factor that's canceled from a fraction divides both of its terms. It comes from the gcd in Stet's `big`, which isn't proved, and a factor that didn't would cause a panic.
+The proofs rely on the claims of Stet's `big` for arithmetic on whole numbers. Its gcd isn't proved, so this package has its own, in src/euclid.stet, which is proved to end and to give the greatest divisor.
 
-**Only tested:** that fractions end up in lowest terms, which is what makes equal values `==`; reading and printing; and an interval's `sum`, `sub`, `neg`, `width`, `around` and `forward`. Products and solutions are also compared with a brute-force search over small intervals.
+**Only tested:**
+- The rest of reading and printing: which text is accepted, the value that it's read as, and that printed text reads back the same.
+- The words that a solution or a failure prints as, and the divisor or text that a failure names.
+- That calls don't panic. They're tried on generated fractions, and on some with thousands of digits.
+
+Products and solutions are also compared with a brute-force search over small intervals, and the gcd with `big`'s.

@@ -14,7 +14,7 @@ pub fn small_intervals(reach: Int) -> List<Interval> {
   intervals
 }
 
-// A generated Fraction is seldom in lowest terms, so tests generate these and reduce them.
+// A generated Fraction is in lowest terms already, so tests generate these, to try canceling too.
 pub data Ratio { top: Integer, bottom: Integer } where not bottom.is_zero()
 pub data Sample { start: Ratio, end: Ratio }
 
