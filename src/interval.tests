@@ -96,6 +96,19 @@ test "a long stack of fractions adds up exactly" {
   expect Interval.sum(parts) == Interval.parse("[{count}/{count + 1}, {count * 7}/10]")
 }
 
+// This and the next one rely on the test runner's limit on work.
+test "thousands of parts with unlike denominators add up without stalling" {
+  parts = List.filled_by(8000, i => Interval.parse("1/{100_001 + 2 * i}"))
+  expect Interval.sum(parts + parts.map(part => part.opposite())) == span(0, 0)
+}
+
+test "thousands of factors multiply without stalling" {
+  factor = Interval.parse("1.0001 ± 0.00002")
+  var product = span(1, 1)
+  for _ in 0..4000 { product = product.mul(factor) }
+  expect product.end.numerator == factor.end.numerator.pow(4000)
+}
+
 test "ordinary subtraction widens, where the opposite cancels" {
   part = span(1, 2)
   expect part.neg() == span(-2, -1) and part.sub(part) == span(-1, 1)
