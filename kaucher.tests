@@ -1,3 +1,4 @@
+import big { Integer }
 import ./src/samples { Sample, small_intervals }
 
 test "what's left of a tolerance is an allowance" {
@@ -54,6 +55,33 @@ test "ends with thousands of digits are solved for exactly" {
   target = Interval.parse("[-1/{"9".repeat(6000)}, {"123".repeat(2000)}/7]")
   expect known.add(solve_sum(known, target).interval()) == target
   expect known.mul(solve_product(known, target).interval()) == target
+}
+
+type Call = add | sub | mul | div | solve_sum | solve_product
+
+fn Call.make(self, a: Interval, b: Interval) -> Interval {
+  match self {
+    :add => a.add(b)
+    :sub => a.sub(b)
+    :mul => a.mul(b)
+    :div => a.div(b)
+    :solve_sum => solve_sum(a, b).interval()
+    :solve_product => solve_product(a, b).interval()
+  }
+}
+
+// A running total grows long while each new part stays short. A call that took the gcd of two long
+// numbers would run past the test runner's limit on work here.
+test "any call is cheap if only one of its intervals is long" {
+  (call, is_long_first) = (each(Call.all), each(true, false))
+  ratio = Fraction.parse("{Integer.from_int(3).pow(80_000)}/{Integer.from_int(7).pow(45_000)}")
+  long = Interval(ratio, ratio.add(Fraction.from_int(1)))
+
+  for i in 1..=1000 {
+    short = Interval.parse("[{i}/1001, {i}.03]")
+    answer = if is_long_first { call.make(long, short) } else { call.make(short, long) }
+    expect answer.start.denominator.magnitude.bit_length() > 126_000
+  }
 }
 
 // The rest checks what an answer means on the bench, with single numbers and no interval
