@@ -25,3 +25,5 @@
 - A negative tolerance in text (`10 ± -0.1`) is refused, so that a slip can't make an adjustment.
   `Interval.around` takes a negative radius, and gives a reversed interval.
 - Dividing a fraction by zero, or making one with a denominator of zero, returns none.
+- Adding a short part to a long total, or multiplying by one, takes time in proportion to the
+  total's digits. Comparing two long numbers takes more, and combining them takes about the square.

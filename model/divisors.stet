@@ -89,6 +89,71 @@ pub proof fn swapping_stays_coprime(a: Int, b: Int) {
   }
 }
 
+proof fn factors_stay_coprime(a: Int, i: Int, b: Int, j: Int) {
+  require b > 0, j > 0, gcd(a * i, b * j) == 1
+  claim gcd(a, b) == 1
+
+  weights = bezout(a * i, b * j)
+  coprime_by_bezout(a, b, weights.x * i, weights.y * j)
+}
+
+proof fn tops_multiply(a: Int, b: Int, bottom: Int) {
+  require bottom > 0, gcd(a, bottom) == 1, gcd(b, bottom) == 1
+  claim gcd(a * b, bottom) == 1
+
+  (u, v) = (bezout(a, bottom), bezout(b, bottom))
+  coprime_by_bezout(a * b, bottom, u.x * v.x, u.y + u.x * a * v.y)
+}
+
+proof fn bottoms_multiply(top: Int, a: Int, b: Int) {
+  require a > 0, b > 0, gcd(top, a) == 1, gcd(top, b) == 1
+  claim gcd(top, a * b) == 1
+
+  (u, v) = (bezout(top, a), bezout(top, b))
+  coprime_by_bezout(top, a * b, u.x + u.y * a * v.x, u.y * v.y)
+}
+
+// The product of ag/bh and ch/dg is in lowest terms once g and h are canceled.
+pub proof fn canceled_product_is_coprime(a: Int, b: Int, c: Int, d: Int, g: Int, h: Int) {
+  require b > 0, d > 0, g > 0, h > 0, gcd(a * g, b * h) == 1, gcd(c * h, d * g) == 1
+  require gcd(a, d) == 1, gcd(c, b) == 1
+  claim gcd(a * c, d * b) == 1
+
+  factors_stay_coprime(a, g, b, h)
+  factors_stay_coprime(c, h, d, g)
+  tops_multiply(a, c, d)
+  tops_multiply(a, c, b)
+  bottoms_multiply(a * c, d, b)
+}
+
+// No factor of ad + cb shares anything with b, unless a or d does.
+proof fn sum_stays_coprime(a: Int, b: Int, c: Int, d: Int, top: Int, h: Int) {
+  require b > 0, gcd(a, b) == 1, gcd(d, b) == 1, top * h == a * d + c * b
+  claim gcd(top, b) == 1
+
+  tops_multiply(a, d, b)
+  weights = bezout(a * d, b)
+  coprime_by_bezout(top, b, weights.x * h, weights.y - weights.x * c)
+}
+
+// The sum of a/bg and c/dg is in lowest terms once h, which ad + cb shares with g, is canceled.
+pub proof fn canceled_sum_is_coprime(a: Int, b: Int, c: Int, d: Int, top: Int, rest: Int, h: Int) {
+  spec g = rest * h
+
+  require b > 0, d > 0, rest > 0, h > 0, gcd(a, b * g) == 1, gcd(c, d * g) == 1
+  require gcd(b, d) == 1, top * h == a * d + c * b, gcd(top, rest) == 1
+
+  claim gcd(top, b * (d * rest)) == 1
+
+  factors_stay_coprime(a, 1, b, g)
+  factors_stay_coprime(c, 1, d, g)
+  swapping_stays_coprime(b, d)
+  sum_stays_coprime(a, b, c, d, top, h)
+  sum_stays_coprime(c, d, a, b, top, h)
+  bottoms_multiply(top, d, rest)
+  bottoms_multiply(top, b, d * rest)
+}
+
 // If a/b is in lowest terms and equals c/d, then d is a multiple of b.
 proof fn lowest_denominator_is_least(a: Int, b: Int, c: Int, d: Int) {
   require b > 0, d > 0, gcd(a, b) == 1, a * d == c * b

@@ -70,12 +70,26 @@ fn in_lowest_terms(take numerator: Integer, take denominator: Integer) -> Fracti
     )
   }
 
-  proof divisors.gcd_ignores_sign(numerator.value(), denominator.value())
-  common = euclid.gcd(numerator.magnitude, denominator.magnitude).to_integer()
-  if common.to_int() == 1 { return Fraction { numerator, denominator } }
+  Canceled { top, bottom, .. } = cancel_gcd(numerator, denominator)
+  Fraction { numerator: top, denominator: bottom }
+}
 
-  proof divisors.canceling_leaves_coprime(numerator.value(), denominator.value())
-  Fraction { numerator: cancel(numerator, common), denominator: cancel(denominator, common) }
+// What's left of two numbers once their gcd, `common`, is divided out.
+data Canceled { top: Integer, bottom: Integer, common: Integer }
+
+fn cancel_gcd(take top: Integer, take bottom: Integer) -> Canceled {
+  proved require bottom.value() > 0
+  claim result.common.value() > 0 and result.bottom.value() > 0
+  claim result.top.value() * result.common.value() == top.value()
+  claim result.bottom.value() * result.common.value() == bottom.value()
+  claim divisors.gcd(result.top.value(), result.bottom.value()) == 1
+
+  proof divisors.gcd_ignores_sign(top.value(), bottom.value())
+  common = euclid.gcd(top.magnitude, bottom.magnitude).to_integer()
+  if common.to_int() == 1 { return Canceled { top, bottom, common } }
+
+  proof divisors.canceling_leaves_coprime(top.value(), bottom.value())
+  Canceled { top: cancel(top, common), bottom: cancel(bottom, common), common }
 }
 
 fn cancel(number: Integer, factor: Integer) -> Integer {
@@ -126,11 +140,49 @@ pub fn Fraction.neg(self) -> Fraction {
   Fraction { numerator: @numerator.neg(), denominator: @denominator }
 }
 
+// With short denominators, it's quickest to reduce a sum or a product afterward. With a long one,
+// that would take the gcd of two long numbers, which stalls a running total. So `long_sum` and
+// `long_product` cancel beforehand.
+fn Fraction.has_short_denominator(self) -> Bool { @denominator.to_int() is not none }
+
 pub fn Fraction.add(self, other: Fraction) -> Fraction {
   claim result.value() == @value().add(other.value()) by { by_terms(self, other) }
 
+  if not (@has_short_denominator() and other.has_short_denominator()) {
+    return long_sum(self, other)
+  }
+
   numerator = @numerator.mul(other.denominator).add(other.numerator.mul(@denominator))
   in_lowest_terms(numerator, @denominator.mul(other.denominator))
+}
+
+// Only a factor that the denominators share can cancel.
+fn long_sum(x: Fraction, y: Fraction) -> Fraction {
+  spec a = x.numerator.value()
+  spec b = x.denominator.value()
+  spec c = y.numerator.value()
+  spec d = y.denominator.value()
+  claim result.value() == rational.ratio(a * d + c * b, b * d) by {
+    rational.equal_ratios(
+      result.numerator.value(),
+      result.denominator.value(),
+      a * d + c * b,
+      b * d,
+    )
+  }
+
+  Canceled { top: of_x, bottom: of_y, common } = cancel_gcd(copy x.denominator, copy y.denominator)
+  sum = cancel_gcd(x.numerator.mul(of_y).add(y.numerator.mul(of_x)), common)
+  proof divisors.canceled_sum_is_coprime(
+    a,
+    of_x.value(),
+    c,
+    of_y.value(),
+    sum.top.value(),
+    sum.bottom.value(),
+    sum.common.value(),
+  )
+  Fraction { numerator: sum.top, denominator: of_x.mul(of_y.mul(sum.bottom)) }
 }
 
 pub fn Fraction.sub(self, other: Fraction) -> Fraction {
@@ -142,7 +194,32 @@ pub fn Fraction.sub(self, other: Fraction) -> Fraction {
 pub fn Fraction.mul(self, other: Fraction) -> Fraction {
   claim result.value() == @value().mul(other.value()) by { by_terms(self, other) }
 
+  if not (@has_short_denominator() and other.has_short_denominator()) {
+    return long_product(self, other)
+  }
+
   in_lowest_terms(@numerator.mul(other.numerator), @denominator.mul(other.denominator))
+}
+
+// Each numerator can only cancel with the other's denominator.
+fn long_product(x: Fraction, y: Fraction) -> Fraction {
+  spec top = x.numerator.value() * y.numerator.value()
+  spec bottom = x.denominator.value() * y.denominator.value()
+  claim result.value() == rational.ratio(top, bottom) by {
+    rational.equal_ratios(result.numerator.value(), result.denominator.value(), top, bottom)
+  }
+
+  left = cancel_gcd(copy x.numerator, copy y.denominator)
+  right = cancel_gcd(copy y.numerator, copy x.denominator)
+  proof divisors.canceled_product_is_coprime(
+    left.top.value(),
+    right.bottom.value(),
+    right.top.value(),
+    left.bottom.value(),
+    left.common.value(),
+    right.common.value(),
+  )
+  Fraction { numerator: left.top.mul(right.top), denominator: left.bottom.mul(right.bottom) }
 }
 
 // Returns 1 / self, or none if this fraction is zero.

@@ -51,6 +51,22 @@ test "arithmetic and order follow the school formulas" (a: Small, b: Small) {
   expect x.sign() == a.top.sign()
 }
 
+test "sums and products cancel in full, with denominators either side of an Int's limit" {
+  tops = [0, 1, -6, 35].map(top => Integer.from_int(top))
+  bottoms =
+    [0, 61, 62, 63, 130].flat_map(bits => [1, 3, 15].map(n => Integer.from_int(n).shl(bits)))
+  fractions =
+    tops.flat_map(top => bottoms.filter_map(bottom => Fraction.from_big_ratio(top, bottom)))
+
+  for x in fractions {
+    for y in fractions + fractions.filter_map(fraction => fraction.neg().inverse()) {
+      (a, b, c, d) = (x.numerator, x.denominator, y.numerator, y.denominator)
+      expect x.add(y) == Fraction.from_big_ratio(a.mul(d).add(c.mul(b)), b.mul(d))
+      expect x.mul(y) == Fraction.from_big_ratio(a.mul(c), b.mul(d))
+    }
+  }
+}
+
 test "whole numbers, decimals and ratios are read exactly" {
   expect Fraction.parse("12") == ratio(12, 1)
   expect Fraction.parse("12.") == ratio(12, 1)

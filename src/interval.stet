@@ -218,7 +218,7 @@ pub fn Interval.inverse(self) -> Interval fails TouchesZero {
   claim succeeds == @value().avoids_zero()
   claim if succeeds { result.value() == @value().inverse() }
 
-  if @touches(Fraction.from_int(0)) { fail TouchesZero { divisor: self } }
+  if @start.sign() * @end.sign() <= 0 { fail TouchesZero { divisor: self } }
   (some(start), some(end)) = (@start.inverse(), @end.inverse()) else panic("neither end is zero")
   Interval { start, end }
 }
