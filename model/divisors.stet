@@ -122,7 +122,7 @@ pub proof fn canceled_product_is_coprime(a: Int, b: Int, c: Int, d: Int, g: Int,
   factors_stay_coprime(a, g, b, h)
   factors_stay_coprime(c, h, d, g)
   tops_multiply(a, c, d)
-  tops_multiply(a, c, b)
+  tops_multiply(a, c, b)  // So ac is coprime to each factor of the denominator.
   bottoms_multiply(a * c, d, b)
 }
 
@@ -151,7 +151,7 @@ pub proof fn canceled_sum_is_coprime(a: Int, b: Int, c: Int, d: Int, top: Int, r
   sum_stays_coprime(a, b, c, d, top, h)
   sum_stays_coprime(c, d, a, b, top, h)
   bottoms_multiply(top, d, rest)
-  bottoms_multiply(top, b, d * rest)
+  bottoms_multiply(top, b, d * rest)  // The top is coprime to all three, and so to their product.
 }
 
 // If a/b is in lowest terms and equals c/d, then d is a multiple of b.

@@ -261,6 +261,5 @@ proof fn by_terms(x: Fraction, y: Fraction) {
   claim x.value().add(y.value()) == rational.ratio(a * d + c * b, b * d)
   claim x.value().mul(y.value()) == rational.ratio(a * c, b * d)
 
-  rational.order_of_ratios(a, b, c, d)
   rational.arithmetic_of_ratios(a, b, c, d)  // This gives the sum and the product.
 }
