@@ -1,3 +1,5 @@
+import ./samples { sequences }
+
 fn ratio(numerator: Int, denominator: Int) -> Fraction {
   Fraction.from_ratio(numerator, denominator) else panic("the test divides by zero")
 }
@@ -102,6 +104,39 @@ test "other text is refused" {
     "½",
   )
   expect Fraction.parse(text) fails NotAFraction { .. }
+}
+
+// Writes out each number that has up to `longest` of the digits 0 and 5, in each of its forms.
+fn written_numbers(longest: Int) -> Map<Text, Fraction> {
+  var numbers = Map<Text, Fraction>()
+  for sequence in sequences(["0", "5"], longest) {
+    digits = sequence.join("")
+    whole = digits.to_int() else continue
+
+    for (mark, sign) in [("", 1), ("+", 1), ("-", -1)] {
+      numbers["{mark}{digits}"] = ratio(sign * whole, 1)
+      for at in 0..=digits.size {
+        (left, right) = (digits[..at], digits[at..])
+        numbers["{mark}{left}.{right}"] = ratio(sign * whole, 10.pow(right.size))
+        if (left.to_int(), right.to_int()) is (some(top), some(bottom)) and bottom != 0 {
+          numbers["{mark}{left}/{right}"] = ratio(sign * top, bottom)
+        }
+      }
+    }
+  }
+
+  numbers
+}
+
+test "every short text is read as the number that it spells, or else refused" {
+  numbers = written_numbers(5)
+  for sequence in sequences(["0", "5", ".", "/", "+", "-", " ", ",", "e"], 5) {
+    text = sequence.join("")
+    match numbers.get(text.trim()) {
+      some(number) => expect Fraction.parse(text) == number
+      none => expect Fraction.parse(text) fails NotAFraction { .. }
+    }
+  }
 }
 
 test "a failure quotes the text that was refused" {

@@ -1,4 +1,4 @@
-import ./samples { Sample, small_intervals }
+import ./samples { Sample, sequences, small_intervals }
 
 fn span(start: Int, end: Int) -> Interval { Interval.from_ints(start, end) }
 
@@ -59,6 +59,23 @@ test "an interval is read from its ends, from a tolerance or from a point" {
 test "other text is refused" {
   text = each("", "[]", "[1]", "[1, 2", "1, 2]", "[1, 2, 3]", "[1, 1/0]", "± 1", "1 ±", "1 ± -1")
   expect Interval.parse(text) fails NotAnInterval { .. }
+}
+
+test "every short run of words is read as the interval that it spells, or else refused" {
+  var intervals = Map<Text, Interval>()
+  for a in [2, -3] {
+    intervals["{a}"] = span(a, a)
+    intervals["{a} ± 2"] = span(a - 2, a + 2)
+    for b in [2, -3] { intervals["[ {a} , {b} ]"] = span(a, b) }
+  }
+
+  for words in sequences(["2", "-3", "[", ",", "]", ")", "±"], 6) {
+    text = words.join(" ")
+    match intervals.get(text) {
+      some(interval) => expect Interval.parse(text) == interval
+      none => expect Interval.parse(text) fails NotAnInterval { .. }
+    }
+  }
 }
 
 test "a tolerance that's negative or has a unit is refused, and the failure quotes it" {

@@ -14,6 +14,17 @@ pub fn small_intervals(reach: Int) -> List<Interval> {
   intervals
 }
 
+// Every sequence of up to `longest` of these pieces of text.
+pub fn sequences(pieces: [Text], longest: Int) -> List<List<Text>> {
+  var all: List<List<Text>> = [[]]
+  if longest == 0 { return all }
+  for start in sequences(pieces, longest - 1) {
+    for piece in pieces { all.push(start + [piece]) }
+  }
+
+  all
+}
+
 // A generated Fraction is in lowest terms already, so tests generate these, to try canceling too.
 pub data Ratio { top: Integer, bottom: Integer } where not bottom.is_zero()
 pub data Sample { start: Ratio, end: Ratio }
