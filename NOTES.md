@@ -6,14 +6,20 @@
 - **Should a product be solved when its known factor touches zero?** Some of those have an answer,
   as `[-1, 2] × x = [-2, 4]` has `[2, 2]`, but in general there may be many or none. Solving is a
   division, so all of them are refused.
+- **Should `[1,000]` or `[12,5]` be refused?** A comma in brackets always separates the ends, so these
+  are the adjustments `[1, 0]` and `[12, 5]`, though their writer may have meant 1000 or 12.5.
+  Requiring a space after the comma would catch that, but would also refuse `[9,11]`.
+- **Should more of what's on a drawing be read?** `10 +0.1/-0.2`, a typeset minus (`−1`) and a
+  no-break space are refused, though each has just one meaning.
 
 ## Rules that must always hold
 1. Nothing is ever rounded, and no number is too large.
 2. Any addition can be undone: every interval has an opposite, and the two add up to zero.
 3. If I put a solution back into my sum or product, I get exactly my target, and `==` says so.
 4. An answer is called an adjustment if its ends are reversed, and an allowance if they aren't.
-5. A part within its allowance never takes my assembly out of tolerance, and an adjustment always
-   has a setting that brings it in. An adjustment asks for no more range than is needed.
+5. If my known parts and my target run forward, a part within its allowance never takes my assembly
+   out of tolerance, and an adjustment always has a setting that brings it in. An adjustment asks
+   for no more range than is needed.
 6. Division is refused if the divisor touches zero, whichever way it runs, and never otherwise.
 7. A meet is the largest interval inside both, and a join is the smallest that includes both.
 8. The sum of a stack counts every one of its parts.

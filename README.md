@@ -43,7 +43,7 @@ demo/main.stet is a longer example, which also finds the setting for a measured 
 | `:allowance(range)` | forward, or equal | Any value in the range works, whatever the known part turns out to be. |
 | `:adjustment(range)` | reversed | No one value always works. The part has to be set after the rest is measured, and its settings have to span the range. |
 
-An adjustment is continuous, so check for yourself that the steps between real shims are fine enough. Each interval in a formula varies by itself, even if it's the same one twice.
+If one of the known parts is itself adjustable, the answer counts on that part being set to suit the others. An adjustment is continuous, so check for yourself that the steps between real shims are fine enough. Each interval in a formula varies by itself, even if it's the same one twice.
 
 ### Intervals
 | Call | What it does |
@@ -65,7 +65,7 @@ A `Fraction` comes from `parse` (`12`, `-0.05` or `3/8`), `from_int`, `from_rati
 These hold for numbers of every size, in every call that returns. The claims are beside the code and in proved.stet, and model/ defines the mathematics that they're stated in.
 - Arithmetic and comparison of fractions are exact.
 - Every fraction is in lowest terms, so two fractions, or two intervals, are `==` exactly if their values are the same.
-- `Interval.sum` adds up the starts and the ends of all its parts, however many there are. If each part measures within its own tolerance, the stack measures within their sum.
+- `Interval.sum` adds up the starts and the ends of all its parts, however many there are. If each part runs forward and measures within its own tolerance, the stack measures within their sum.
 - `neg` negates and swaps the ends, which keeps the direction and the width, and `sub` adds that. `width` is end - start, and is negative for just the reversed intervals.
 - `from_ints`, `point`, `around`, `low`, `high`, `flip`, `forward` and `touches` do what the table above says.
 - Every interval and its opposite add up to zero, so any addition can be undone.
@@ -82,8 +82,9 @@ These hold for numbers of every size, in every call that returns. The claims are
 The proofs rely on the claims of Stet's `big` for arithmetic on whole numbers. Its gcd isn't proved, so this package has its own, in src/euclid.stet, which is proved to end and to give the greatest divisor.
 
 **Only tested:**
-- The rest of reading and printing: which text is accepted, the value that it's read as, and that printed text reads back the same.
+- The rest of reading and printing: which text is accepted, the value that it's read as, and that printed text reads back the same. Reading is tried on every short text made of a few digits and marks.
 - The words that a solution or a failure prints as, and the divisor or text that a failure names.
 - That calls don't panic. They're tried on generated fractions, and on some with thousands of digits.
+- That sums and products of thousands of parts don't stall.
 
 Products and solutions are also compared with a brute-force search over small intervals, and the gcd with `big`'s.
