@@ -59,6 +59,8 @@ If one of the known parts is itself adjustable, the answer counts on that part b
 | `add`, `sub`, `mul`, `div`, `neg`, `Interval.sum(parts)` | Are Kaucher's arithmetic, which on forward intervals is the ordinary kind. So `sub` and `div` widen. |
 | `opposite()`, `inverse()` | Give the interval that undoes an addition, or a multiplication. `inverse` and `div` fail with `TouchesZero`. |
 
+**Don't write a comma inside a number.** A comma in brackets always separates the ends, so `[1,000]` is read as the adjustment `[1, 0]`, and `[12,5]` as `[12, 5]`.
+
 A `Fraction` comes from `parse` (`12`, `-0.05` or `3/8`), `from_int`, `from_ratio` or `from_big_ratio`. It has `add`, `sub`, `mul`, `div`, `neg`, `inverse`, `sign`, `is_at_most`, `min`, `max`, a `numerator` and a `denominator`. Fractions and intervals can be compared with `==`, and print as text that `parse` reads back.
 
 ## What's proved
