@@ -1,0 +1,67 @@
+// A stack that's measured with a gauge and then shimmed, and which readings a shim suits.
+
+import ./fraction { Fraction }
+import ./interval { Interval }
+
+// An input that no chart can be made for. Each case holds what was given.
+pub type BadInput =
+  | reversed_known(Interval)
+  | reversed_target(Interval)
+  | reversed_shim(Interval)
+  | negative_gauge_error(Fraction)
+  | negative_shim_tolerance(Fraction)
+
+BadInput is Shown {
+  fn text(self) -> Text {
+    match self {
+      :reversed_known(known) => "the known interval {known} is reversed"
+      :reversed_target(target) => "the target {target} is reversed"
+      :reversed_shim(shim) => "the shim {shim} is reversed"
+      :negative_gauge_error(error) => "the gauge error {error} is negative"
+      :negative_shim_tolerance(tolerance) => "the shim tolerance {tolerance} is negative"
+    }
+  }
+}
+
+// The real stack is within `known`, and within `gauge_error` of its reading. With its shim, it has
+// to be within `target`.
+pub type Assembly {
+  pub readonly known: Interval,
+  pub readonly target: Interval,
+  pub readonly gauge_error: Fraction,
+}
+
+pub fn Assembly.new(known: Interval, target: Interval, gauge_error: Fraction) -> Assembly
+    fails BadInput {
+  if known.is_reversed() { fail :reversed_known(known) }
+  if target.is_reversed() { fail :reversed_target(target) }
+  if gauge_error.sign() < 0 { fail :negative_gauge_error(gauge_error) }
+  Assembly { known, target, gauge_error }
+}
+
+// Returns the possible readings.
+pub fn Assembly.readings(self) -> Interval {
+  Interval(@known.start.sub(@gauge_error), @known.end.add(@gauge_error))
+}
+
+// Returns a shim's reach, which is the possible readings that it suits. That's reversed if it suits
+// none.
+pub fn Assembly.reach(self, shim: Interval) -> Interval {
+  // These are the stacks that every thickness of the shim brings within the target.
+  stacks = @target.add(shim.opposite())
+
+  // The gauge's error narrows the reach, except on a side where even the most extreme stack fits.
+  start = if stacks.start.is_at_most(@known.start) {
+    @known.start.sub(@gauge_error)
+  } else {
+    stacks.start.add(@gauge_error)
+  }
+
+  end = if @known.end.is_at_most(stacks.end) {
+    @known.end.add(@gauge_error)
+  } else {
+    stacks.end.sub(@gauge_error)
+  }
+
+  Interval(start, end)
+}
