@@ -9,6 +9,9 @@ pub module
 
 import ./model/ends
 import ./model/rational
+import ./src/assembly
+import ./src/chart
+import ./src/cover
 import ./src/fraction
 import ./src/interval
 
@@ -17,6 +20,12 @@ pub type NotAFraction = fraction.NotAFraction
 pub type Interval = interval.Interval
 pub type NotAnInterval = interval.NotAnInterval
 pub type TouchesZero = interval.TouchesZero
+
+// Shim charts, and the ways that they fail.
+pub type ShimChart = chart.ShimChart
+pub type ShimRow = chart.ShimRow
+pub type BadInput = assembly.BadInput
+pub type Gaps = cover.Gaps
 
 // What `value()` returns, for use in claims.
 pub type Rational = rational.Rational

@@ -1,0 +1,45 @@
+// Shim charts, which tell an assembler which shim to fit for each reading of the gauge.
+
+import ./assembly { Assembly, BadInput }
+import ./cover { Gaps }
+import ./fraction { Fraction }
+import ./interval { Interval }
+
+// The shim to use for some readings.
+pub data ShimRow { readings: Interval, shim: Interval }
+
+ShimRow is Shown {
+  fn text(self) -> Text { "{@readings.start} to {@readings.end}: use {@shim}" }
+}
+
+// The rows run from the lowest possible reading to the highest, and each starts where the last
+// ended.
+pub type ShimChart { assembly: Assembly, pub readonly rows: List<ShimRow> }
+
+ShimChart is Equal
+
+ShimChart is Shown {
+  fn text(self) -> Text { @rows.map(row => "{row}").join("\n") }
+}
+
+// Charts the fewest shims from the stock that suit all possible readings. Each row takes, of the
+// shims that suit its start, the one that suits the highest reading, or the earliest if they tie.
+pub fn ShimChart.from_stock(
+  known: Interval,
+  target: Interval,
+  gauge_error: Fraction,
+  stock: [Interval],
+) -> ShimChart fails BadInput | Gaps {
+  assembly = Assembly(known, target, gauge_error)
+  if stock.first_where(shim => shim.is_reversed()) is some(shim) {
+    fail BadInput.reversed_shim(shim)
+  }
+
+  chart_shims(assembly, stock)
+}
+
+fn chart_shims(assembly: Assembly, shims: [Interval]) -> ShimChart fails Gaps {
+  choices = cover.cover(assembly.readings(), shims.map(shim => assembly.reach(shim)))
+  rows = choices.map(choice => ShimRow { readings: choice.readings, shim: shims[choice.position] })
+  ShimChart { assembly, rows }
+}
