@@ -24,8 +24,10 @@ pub type TouchesZero = interval.TouchesZero
 // Shim charts, and the ways that they fail.
 pub type ShimChart = chart.ShimChart
 pub type ShimRow = chart.ShimRow
+pub type Fit = chart.Fit
 pub type BadInput = assembly.BadInput
 pub type Gaps = cover.Gaps
+pub type OutsideChart = chart.OutsideChart
 
 // What `value()` returns, for use in claims.
 pub type Rational = rational.Rational

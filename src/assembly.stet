@@ -44,6 +44,11 @@ pub fn Assembly.readings(self) -> Interval {
   Interval(@known.start.sub(@gauge_error), @known.end.add(@gauge_error))
 }
 
+// Returns the real stacks that can give a possible reading.
+pub fn Assembly.stacks_at(self, reading: Fraction) -> Interval {
+  @known.meet(Interval.around(reading, @gauge_error))
+}
+
 // Returns a shim's reach, which is the possible readings that it suits. That's reversed if it suits
 // none.
 pub fn Assembly.reach(self, shim: Interval) -> Interval {

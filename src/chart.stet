@@ -43,3 +43,25 @@ fn chart_shims(assembly: Assembly, shims: [Interval]) -> ShimChart fails Gaps {
   rows = choices.map(choice => ShimRow { readings: choice.readings, shim: shims[choice.position] })
   ShimChart { assembly, rows }
 }
+
+// The shim to fit for a reading, and exactly the totals that the assembly can then have.
+pub data Fit { shim: Interval, totals: Interval }
+
+// A reading isn't among the chart's `readings`, so the stack or the gauge is beyond its limits.
+pub data OutsideChart { reading: Fraction, readings: Interval }
+
+OutsideChart is Shown {
+  fn text(self) -> Text {
+    Interval { start, end } = @readings
+    "the reading {@reading} is outside the chart, which runs from {start} to {end}"
+  }
+}
+
+// Looks a reading up. One on the border of two rows belongs to the earlier.
+pub fn ShimChart.fit(self, reading: Fraction) -> Fit fails OutsideChart {
+  readings = @assembly.readings()
+  if not readings.touches(reading) { fail OutsideChart { reading, readings } }
+
+  row = @rows[@rows.partition_point(earlier => not reading.is_at_most(earlier.readings.end))]
+  Fit { shim: row.shim, totals: @assembly.stacks_at(reading).add(row.shim) }
+}
