@@ -14,6 +14,7 @@ import ./src/chart
 import ./src/cover
 import ./src/fraction
 import ./src/interval
+import ./src/sizes
 
 pub type Fraction = fraction.Fraction
 pub type NotAFraction = fraction.NotAFraction
@@ -27,6 +28,8 @@ pub type ShimRow = chart.ShimRow
 pub type Fit = chart.Fit
 pub type BadInput = assembly.BadInput
 pub type Gaps = cover.Gaps
+pub type NoSizesWillDo = sizes.NoSizesWillDo
+pub type TooManySizes = sizes.TooManySizes
 pub type OutsideChart = chart.OutsideChart
 
 // What `value()` returns, for use in claims.

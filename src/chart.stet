@@ -4,6 +4,7 @@ import ./assembly { Assembly, BadInput }
 import ./cover { Gaps }
 import ./fraction { Fraction }
 import ./interval { Interval }
+import ./sizes { NoSizesWillDo, TooManySizes }
 
 // The shim to use for some readings.
 pub data ShimRow { readings: Interval, shim: Interval }
@@ -36,6 +37,21 @@ pub fn ShimChart.from_stock(
   }
 
   chart_shims(assembly, stock)
+}
+
+// Charts the fewest sizes that will do, if each is made to ± `shim_tolerance`. They step by the
+// target's width less twice that and twice the gauge's error, and are centered on the sum's
+// solution.
+pub fn ShimChart.to_order(
+  known: Interval,
+  target: Interval,
+  gauge_error: Fraction,
+  shim_tolerance: Fraction,
+  max_sizes: Int,
+) -> ShimChart fails BadInput | NoSizesWillDo | TooManySizes {
+  assembly = Assembly(known, target, gauge_error)
+  shims = sizes.choose_sizes(assembly, shim_tolerance, max_sizes)
+  chart_shims(assembly, shims) catch _ { panic("the sizes leave no gaps") }
 }
 
 fn chart_shims(assembly: Assembly, shims: [Interval]) -> ShimChart fails Gaps {

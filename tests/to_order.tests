@@ -1,0 +1,92 @@
+// Charts of shims that are made to order, as a user of the package sees them.
+
+import kaucher { BadInput, Fraction, Interval, NoSizesWillDo, ShimChart, TooManySizes }
+
+fn chart(
+  known: Str,
+  target: Str,
+  gauge_error: Str,
+  tolerance: Str,
+  max_sizes: Int = 10,
+) -> ShimChart {
+  ShimChart.to_order(
+    Interval.parse(known),
+    Interval.parse(target),
+    Fraction.parse(gauge_error),
+    Fraction.parse(tolerance),
+    max_sizes,
+  )
+}
+
+fn shaft_chart(tolerance: Str, max_sizes: Int = 10) -> ShimChart {
+  chart("[47.71, 48.05]", "50 ± 0.05", "0.005", tolerance, max_sizes)
+}
+
+fn sizes_needed(tolerance: Str, max_sizes: Int) -> Text? {
+  _ = shaft_chart(tolerance, max_sizes) catch TooManySizes(e) { return "{e.needed}" }
+  none
+}
+
+test "the fewest sizes are charted, however many more are accepted" {
+  expect "{shaft_chart("0.01", each(5, 10, Int.max_value()))}" == """
+    47.705 to 47.775: use [2.25, 2.27]
+    47.775 to 47.845: use [2.18, 2.2]
+    47.845 to 47.915: use [2.11, 2.13]
+    47.915 to 47.985: use [2.04, 2.06]
+    47.985 to 48.055: use [1.97, 1.99]
+    """
+}
+
+test "if more sizes are needed than are accepted, the failure says how many" {
+  expect sizes_needed("0.01", each(4, 0, Int.min_value())) == "5"
+  expect sizes_needed("0.0449999999999999999999999", each(10, Int.max_value()))
+    == "1650000000000000000000000"
+  expect sizes_needed("0.044{"9".repeat(6000)}", 10) == "165{"0".repeat(6000)}"
+
+  message = "{shaft_chart("0.01", 4)}" catch TooManySizes(e) { "{e}" }
+  expect message == "the number of sizes needed is 5, but the most accepted is 4"
+}
+
+test "if the tolerances leave no step, no number of sizes would do" {
+  (tolerance, step) = each(("0.045", "0"), ("0.05", "-0.01"), ("1", "-1.91"))
+  message = "{shaft_chart(tolerance, each(10, 0))}" catch NoSizesWillDo(e) { "{e}" }
+  expect message
+    == "no number of sizes would do, since the tolerances leave a step of {step} between them"
+}
+
+test "an allowance takes one size however poor the gauge is, or more if the shims are too loose" {
+  expect "{chart("30 ± 0.3", "50 ± 0.5", "1", "0.2")}" == "28.7 to 31.3: use [19.8, 20.2]"
+  expect "{chart("30 ± 0.3", "50 ± 0.5", "0", "0.25")}" == """
+    29.7 to 30: use [20, 20.5]
+    30 to 30.3: use [19.5, 20]
+    """
+}
+
+test "a single size is centered too, and counts toward the limit" {
+  expect "{chart("30 ± 0.3", "50 ± 0.5", "0", "0.1", 1)}" == "29.7 to 30.3: use [19.9, 20.1]"
+  expect chart("30 ± 0.3", "50 ± 0.5", "0", "0.1", 0) fails TooManySizes { max_sizes: 0, .. }
+}
+
+test "sizes may be zero or negative, and aren't rounded" {
+  expect "{chart("[0, 1]", "[0, 1/3]", "0", "0")}" == """
+    0 to 1/3: use [0, 0]
+    1/3 to 2/3: use [-1/3, -1/3]
+    2/3 to 1: use [-2/3, -2/3]
+    """
+}
+
+test "bad input is refused before the sizes are counted" {
+  max_sizes = each(10, 0)
+  expect chart("[1, 0]", "5", "0", "-1", max_sizes) fails BadInput.reversed_known(_)
+  expect chart("[0, 1]", "[5, 4]", "0", "-1", max_sizes) fails BadInput.reversed_target(_)
+  expect chart("[0, 1]", "5", "-1", "-1", max_sizes) fails BadInput.negative_gauge_error(_)
+
+  message = "{shaft_chart("-0.01", max_sizes)}" catch BadInput(e) { "{e}" }
+  expect message == "the shim tolerance -0.01 is negative"
+}
+
+test "thousands of sizes are charted, and each can be looked up" {
+  large = shaft_chart("0.04499", 16_500)
+  expect large.rows.size == 16_500
+  for row in large.rows { expect large.fit(row.readings.end).shim == row.shim }
+}
