@@ -1,0 +1,155 @@
+// Compares charts with a slow model, which follows the rules word for word and tries every reading,
+// stack and thickness on a grid. It counts in twelfths, and its inputs are multiples of four of
+// them, so the ends of rows and gaps are even, and there's a point of the grid between any two.
+
+import kaucher { Fraction, Gaps, Interval, NoSizesWillDo, OutsideChart, ShimChart, TooManySizes }
+
+data Span { low: Int, high: Int }
+data Row { readings: Span, shim: Span }
+data Model { known: Span, target: Span, error: Int }
+
+fn fraction(twelfths: Int) -> Fraction {
+  Fraction.from_ratio(twelfths, 12) else panic("12 isn't 0")
+}
+
+fn span(low: Int, width: Int) -> Span { Span { low: 4 * low, high: 4 * (low + width) } }
+
+fn Span.interval(self) -> Interval { Interval(fraction(@low), fraction(@high)) }
+
+fn Span.points(self) -> List<Int> { List.filled_by(@high - @low + 1, i => @low + i) }
+
+fn Model.readings(self) -> Span {
+  Span { low: @known.low - @error, high: @known.high + @error }
+}
+
+fn Model.totals(self, reading: Int, shim: Span) -> List<Int> {
+  stacks = @known.points().filter(stack => (stack - reading).abs() <= @error)
+  stacks.flat_map(stack => shim.points().map(thickness => stack + thickness))
+}
+
+fn Model.suits(self, shim: Span, reading: Int) -> Bool {
+  @totals(reading, shim).all(total => @target.low <= total <= @target.high)
+}
+
+fn Model.gaps(self, shims: [Span]) -> List<Span> {
+  readings = @readings()
+  var gaps = List<Span>(), was_in_gap = false
+  for reading in readings.points() {
+    is_in_gap = not shims.any(shim => @suits(shim, reading))
+    if is_in_gap {
+      if not was_in_gap {
+        gaps.push(Span { low: max(reading - 1, readings.low), high: reading })
+      }
+
+      gaps[gaps.size - 1].high = min(reading + 1, readings.high)
+    }
+
+    was_in_gap = is_in_gap
+  }
+
+  gaps
+}
+
+fn Model.highest_suited(self, shim: Span) -> Int {
+  @readings().points().filter(reading => @suits(shim, reading)).max() else panic("it suits one")
+}
+
+fn Model.rows(self, shims: [Span]) -> List<Row> {
+  var rows = List<Row>(), start = @readings().low
+  loop {
+    suited = shims.filter(shim => @suits(shim, start))
+    end = suited.map(shim => @highest_suited(shim)).max() else panic("there are no gaps")
+    shim = suited.first_where(shim => @highest_suited(shim) == end) else panic("one is highest")
+    rows.push(Row { readings: Span { low: start, high: end }, shim })
+    if end == @readings().high { return rows }
+    start = end
+  }
+}
+
+fn Model.sizes(self, tolerance: Int, count: Int) -> List<Span> {
+  step = @target.high - @target.low - 2 * tolerance - 2 * @error
+  middle = (@target.low - @known.low + @target.high - @known.high) / 2
+  sizes = List.filled_by(count, i => middle + (2 * i - (count - 1)) * step / 2)
+  sizes.map(size => Span { low: size - tolerance, high: size + tolerance })
+}
+
+fn Model.expect_chart(self, chart: ShimChart, shims: [Span]) {
+  rows = @rows(shims)
+  expect chart.rows.map(row => (row.readings, row.shim))
+    == rows.map(row => (row.readings.interval(), row.shim.interval()))
+
+  for reading in @readings().low - 1..=@readings().high + 1 {
+    row = rows.first_where(row => row.readings.low <= reading <= row.readings.high) else {
+      expect chart.fit(fraction(reading)) fails OutsideChart { .. }
+      continue
+    }
+
+    totals = @totals(reading, row.shim).sorted()
+    fit = chart.fit(fraction(reading))
+    expect fit.shim == row.shim.interval()
+    expect fit.totals == Span { low: totals[0], high: totals[totals.size - 1] }.interval()
+    expect @target.interval().includes(fit.totals)
+  }
+}
+
+test "every small stock is charted as the model says, with no shim to spare" {
+  model = Model { known: span(0, each(0..=3)), target: span(0, each(0..=3)), error: each(0, 4) }
+  (known, target, error) = (model.known.interval(), model.target.interval(), fraction(model.error))
+  shelf = [span(-1, 1), span(-2, 0), span(0, 0), span(0, 1), span(-3, 0), span(-1, 0), span(-2, 1)]
+
+  stocks = List.filled_by(1 << shelf.size, mask => some_of(shelf, mask))
+  enough = stocks.filter(stock => model.gaps(stock).is_empty())
+  for stock in stocks + stocks.map(stock => stock.reversed()) {
+    shims = stock.map(shim => shim.interval())
+    chart = ShimChart.from_stock(known, target, error, shims) catch Gaps(e) {
+      expect not e.gaps.is_empty() and e.gaps == model.gaps(stock).map(gap => gap.interval())
+      continue
+    }
+
+    model.expect_chart(chart, stock)
+    for others in enough {
+      if others.all(shim => stock.has(shim)) { expect chart.rows.size <= others.size }
+    }
+  }
+}
+
+fn some_of(shims: [Span], mask: Int) -> List<Span> {
+  var picked = List<Span>()
+  for bit, shim in shims {
+    if ((mask >> bit) & 1) == 1 { picked.push(shim) }
+  }
+
+  picked
+}
+
+test "every small order is charted as the model says, with the first count of sizes that works" {
+  model = Model { known: span(-1, each(0..=6)), target: span(2, each(0..=7)), error: each(0, 4, 8) }
+  (known, target, error) = (model.known.interval(), model.target.interval(), fraction(model.error))
+
+  for tolerance in [0, 4, 8] {
+    // A positive step is at least 4, so none of these can need over 6 sizes.
+    needed =
+      [1, 2, 3, 4, 5, 6, 7].first_where(n => model.gaps(model.sizes(tolerance, n)).is_empty())
+    count = needed else {
+      expect ShimChart.to_order(
+        known,
+        target,
+        error,
+        fraction(tolerance),
+        1000,
+      ) fails NoSizesWillDo { .. }
+      continue
+    }
+
+    chart = ShimChart.to_order(known, target, error, fraction(tolerance), count)
+    model.expect_chart(chart, model.sizes(tolerance, count))
+    expect chart.rows.size == count
+    expect ShimChart.to_order(
+      known,
+      target,
+      error,
+      fraction(tolerance),
+      count - 1,
+    ) fails TooManySizes { .. }
+  }
+}
