@@ -33,7 +33,7 @@ fn main() {
 }
 ```
 
-demo/main.stet is a longer example, which also finds the setting for a measured assembly. Build it with `stet build demo/main.stet -o tmp/demo`, and run `tmp/demo`.
+demo/main.stet is a longer example, which also finds the setting for a measured assembly and prints a shim chart. Build it with `stet build demo/main.stet -o tmp/demo`, and run `tmp/demo`.
 
 ### Solving
 `solve_sum(known, target)` solves known + x = target, and `solve_product(known, target)` solves known × x = target. The second fails with `TouchesZero` if `known` has zero at or between its ends. Both take intervals that run either way. If the known part and the target run forward, the answers mean this:
@@ -43,7 +43,49 @@ demo/main.stet is a longer example, which also finds the setting for a measured 
 | `:allowance(range)` | forward, or equal | Any value in the range works, whatever the known part turns out to be. |
 | `:adjustment(range)` | reversed | No one value always works. The part has to be set after the rest is measured, and its settings have to span the range. |
 
-If one of the known parts is itself adjustable, the answer counts on that part being set to suit the others. An adjustment is continuous, so check for yourself that the steps between real shims are fine enough. Each interval in a formula varies by itself, even if it's the same one twice.
+If one of the known parts is itself adjustable, the answer counts on that part being set to suit the others. An adjustment is continuous, so use a shim chart to turn a sum's into parts that you can order. Each interval in a formula varies by itself, even if it's the same one twice.
+
+### Shim charts
+Real shims come in steps, each has its own tolerance, and the gauge that measures the stack errs too. A chart tells the assembler which shim to fit for each reading. Charts are for sums only.
+
+```stet
+import local/kaucher { Fraction, Interval, ShimChart }
+
+fn main() {
+  (known, target) = (Interval.parse("[47.71, 48.05]"), Interval.parse("50 ± 0.05"))
+  (gauge_error, shim_tolerance) = (Fraction.parse("0.005"), Fraction.parse("0.01"))
+
+  chart = ShimChart.to_order(known, target, gauge_error, shim_tolerance, max_sizes: 10)
+  Console.print("{chart}")
+  // 47.705 to 47.775: use [2.25, 2.27]
+  // 47.775 to 47.845: use [2.18, 2.2]
+  // 47.845 to 47.915: use [2.11, 2.13]
+  // 47.915 to 47.985: use [2.04, 2.06]
+  // 47.985 to 48.055: use [1.97, 1.99]
+
+  fit = chart.fit(Fraction.parse("47.9"))
+  Console.print("{fit.shim} gives {fit.totals}")  // [2.11, 2.13] gives [50.005, 50.035]
+}
+```
+
+The real stack is within the known interval, and within the gauge's error of its reading. So the *possible readings* are the known interval, widened by that error at each end. A shim is an interval, which may be zero or negative. It *suits* a reading if every such stack, with every thickness of the shim, is within the target, ends included.
+
+| Call | What it does |
+|-|-|
+| `ShimChart.from_stock(known, target, gauge_error, stock)` | Charts the fewest shims from a list, in any order, that suit all possible readings. Each row takes, of the shims that suit its start, the one that suits the highest reading, and ends there. A tie goes to the earliest in the list. |
+| `ShimChart.to_order(known, target, gauge_error, shim_tolerance, max_sizes)` | Chooses the fewest sizes, each made to ± `shim_tolerance`, and charts them by the same rule. They step by the target's width less twice the tolerance and twice the error, and are centered on the middle of the sum's solution. Every row is kept in memory, and only `max_sizes` limits how many there are. |
+| `chart.rows` | Lists each row's `readings` and `shim`, lowest first. |
+| `chart.fit(reading)` | Gives that row's `shim`, and exactly the `totals` that can result. A reading on the border of two rows belongs to the earlier. |
+
+Each failure prints in plain words, and you can catch one kind by its type, as in `catch Gaps(e) { … }`.
+
+| Failure | What it holds | When |
+|-|-|-|
+| `BadInput` | The input, in one of the cases `:reversed_known`, `:reversed_target`, `:reversed_shim`, `:negative_gauge_error` and `:negative_shim_tolerance` | This is checked before anything else, even for a shim that isn't needed. |
+| `Gaps` | `gaps`, lowest first | The stock won't do. Each gap is the two ends of an unbroken stretch of readings that no shim suits, though one may suit an end. |
+| `NoSizesWillDo` | `step` | One size isn't enough, and the step is zero or negative. |
+| `TooManySizes` | `needed`, which is a `big.Integer`, and `max_sizes` | More sizes are needed than you accept. |
+| `OutsideChart` | `reading`, and the possible `readings` | `fit` was given a reading that isn't possible. |
 
 ### Intervals
 | Call | What it does |
@@ -88,5 +130,6 @@ The proofs rely on the claims of Stet's `big` for arithmetic on whole numbers. I
 - The words that a solution or a failure prints as, and the divisor or text that a failure names.
 - That calls don't panic. They're tried on generated fractions, and on some with thousands of digits.
 - That sums and products of thousands of parts don't stall.
+- Shim charts, which are compared with a slow model on small cases.
 
 Products and solutions are also compared with a brute-force search over small intervals, and the gcd with `big`'s.

@@ -4,6 +4,8 @@
 //     known = Interval.parse("30 ± 0.3")
 //     solve_sum(known, Interval.parse("50 ± 0.5"))  // :allowance([19.8, 20.2])
 //     solve_sum(known, Interval.parse("50 ± 0.1"))  // :adjustment([20.2, 19.8])
+//
+// A `ShimChart` turns a sum's adjustment into real shims, and says which to fit for each reading.
 
 pub module
 

@@ -1,6 +1,6 @@
 import system { FakeLog, FakeStdout }
 
-test "the demo sizes a spacer and a gain" {
+test "the demo sizes a spacer, its shims and a gain" {
   var stdout = FakeStdout.new()
   code = with Console = edit stdout, Log = FakeLog.new() { main() }
   expect code == 0
@@ -11,6 +11,15 @@ test "the demo sizes a spacer and a gain" {
     For a total of [49.95, 50.05], the spacer must be adjustable from 2 to 2.24.
       Putting [2.24, 2] back gives [49.95, 50.05].
       If a stack measures 47.9, set its spacer within [2.05, 2.15].
+
+    With a gauge that's good to ± 0.005, order these shims for that spacer:
+    47.705 to 47.775: use [2.25, 2.27]
+    47.775 to 47.845: use [2.18, 2.2]
+    47.845 to 47.915: use [2.11, 2.13]
+    47.915 to 47.985: use [2.04, 2.06]
+    47.985 to 48.055: use [1.97, 1.99]
+      If the gauge reads 47.9, fit [2.11, 2.13], for a total within [50.005, 50.035].
+      If the middle size runs out, no shim suits the readings from 47.845 to 47.915.
 
     From [0.3, 0.3125] V to [2.85, 3.15] V, the gain may vary from 9.5 to 10.08.
     From [0.24, 0.36] V to [2.85, 3.15] V, the gain must be adjustable from 8.75 to 11.875.
