@@ -20,6 +20,13 @@ pub spec fn Ends.includes(self, inner: Ends) -> Bool {
   @start.is_at_most(inner.start) and inner.end.is_at_most(@end)
 }
 
+// Whether a number is from the start to the end, so a reversed interval has none.
+pub spec fn Ends.has(self, number: Rational) -> Bool {
+  @start.is_at_most(number) and number.is_at_most(@end)
+}
+
+pub spec fn Ends.is_forward(self) -> Bool { @start.is_at_most(@end) }
+
 pub proof fn sums_keep_inclusion(x: Ends, inner_x: Ends, y: Ends, inner_y: Ends) {
   claim if x.includes(inner_x) and y.includes(inner_y) { x.add(y).includes(inner_x.add(inner_y)) }
 
