@@ -121,6 +121,7 @@ These hold for numbers of every size, in every call that returns. The claims are
 - `div`, `inverse` and `solve_product` fail if the divisor touches zero, and never otherwise.
 - `mul` agrees with Lakeyev's formula for Kaucher's product.
 - Inclusion is an order that flipping turns around. A meet is the largest interval inside both, and a join is the smallest around both.
+- A chart has a shim for every possible reading, and refuses any other. If you fit it, the assembly is within its target, however the gauge and the shim err within their limits.
 - Only text that starts with a bracket can be read as a reversed interval, so `10 ± -0.1` can't become an adjustment.
 
 The proofs rely on the claims of Stet's `big` for arithmetic on whole numbers. Its gcd isn't proved, so this package has its own, in src/euclid.stet, which is proved to end and to give the greatest divisor.
@@ -130,6 +131,6 @@ The proofs rely on the claims of Stet's `big` for arithmetic on whole numbers. I
 - The words that a solution or a failure prints as, and the divisor or text that a failure names.
 - That calls don't panic. They're tried on generated fractions, and on some with thousands of digits.
 - That sums and products of thousands of parts don't stall.
-- Shim charts, which are compared with a slow model on small cases.
+- Which shims a chart chooses, and its failures. Charts are compared with a slow model on small cases.
 
 Products and solutions are also compared with a brute-force search over small intervals, and the gcd with `big`'s.

@@ -17,6 +17,9 @@ import ./src/cover
 import ./src/fraction
 import ./src/interval
 import ./src/sizes
+import ./model/shims
+
+pub type Job = shims.Job
 
 pub type Fraction = fraction.Fraction
 pub type NotAFraction = fraction.NotAFraction

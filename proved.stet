@@ -1,9 +1,10 @@
 // The package's laws that take more than one call to state. Users can't import this file.
 // Most are functions that make the real calls, and are proved to return true whenever they return.
 
-import ./kaucher { Fraction, Interval, solve_product, solve_sum }
+import ./kaucher { Fit, Fraction, Interval, ShimChart, solve_product, solve_sum }
 import ./model/ends
 import ./model/rational { Rational }
+import ./model/shims
 
 // A meet is the largest interval inside both, and a join is the smallest that includes both.
 pub proof fn meets_and_joins_are_tight(a: Interval, b: Interval, other: Interval) {
@@ -245,4 +246,29 @@ pub fn product_adjustment_is_needed(
   )
   settings = Interval(for_smallest, for_largest)
   for_smallest != for_largest and settings.touches(range.start) and settings.touches(range.end)
+}
+
+// However the gauge and the shim err within their limits, a chart has a shim for the reading, and
+// the assembly is then within the totals that it gave, which are within the target.
+pub fn a_fitted_shim_meets_the_target(
+  chart: ShimChart,
+  target: Interval,
+  stack: Fraction,
+  reading: Fraction,
+  thickness: Fraction,
+) -> Bool {
+  spec job = chart.job()
+  claim if job.can_read(stack.value(), reading.value()) and job.target == target.value() {
+    succeeds and result
+  }
+
+  proof shims.reach_by_extremes(job, job.known, reading.value())
+  Fit { shim, totals } = chart.fit(reading)
+  proof {
+    (stacks, real) = (job.stacks_at(reading.value()), ends.point(stack.value()))
+    ends.sums_keep_inclusion(stacks, real, shim.value(), ends.point(thickness.value()))
+    shims.reach_by_extremes(job, shim.value(), reading.value())
+  }
+
+  target.includes(totals) and (not shim.touches(thickness) or totals.touches(stack.add(thickness)))
 }

@@ -29,3 +29,12 @@ test "the laws of what's needed run to their end" (first: Sample, second: Sample
   gains = known.inverse() catch _ { return }
   expect product_adjustment_is_needed(known, target, goal.mul(gains.start), goal.mul(gains.end))
 }
+
+test "the law of a fitted shim runs to its end" (first: Sample, second: Sample) {
+  (known, error) = (first.interval().forward(), second.interval().forward().width())
+  target = Interval(known.start, known.end.add(error))
+  chart = ShimChart.to_order(known, target, error, Fraction.from_int(0), 1)
+  (stack, thickness) = (each(known.start, known.end), chart.rows[0].shim.start)
+  reading = each(stack.sub(error), stack.add(error))
+  expect a_fitted_shim_meets_the_target(chart, target, stack, reading, thickness)
+}

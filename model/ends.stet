@@ -27,6 +27,51 @@ pub spec fn Ends.has(self, number: Rational) -> Bool {
 
 pub spec fn Ends.is_forward(self) -> Bool { @start.is_at_most(@end) }
 
+// Whether the pieces lead forward from `start` to `end`, each starting where the last ended.
+pub spec fn lead(start: Rational, pieces: [Ends], end: Rational) -> Bool {
+  opaque
+
+  if pieces.size == 0 { return start == end }
+  pieces[0].start == start
+    and pieces[pieces.size - 1].end == end
+    and (every piece in pieces { piece.is_forward() })
+    and every i in 1..pieces.size { pieces[i].start == pieces[i - 1].end }
+}
+
+pub spec fn Ends.is_split_into(self, pieces: [Ends]) -> Bool {
+  pieces.size > 0 and lead(@start, pieces, @end)
+}
+
+pub proof fn one_more_piece(start: Rational, pieces: [Ends], piece: Ends) {
+  require lead(start, pieces, piece.start), piece.is_forward()
+  claim lead(start, pieces + [piece], piece.end)
+
+  unfold lead(start, pieces, piece.start)
+  unfold lead(start, pieces + [piece], piece.end)
+}
+
+// If a number is past the piece before this one, and not past this one, it's the first to have it.
+pub proof fn first_piece_with(whole: Ends, pieces: [Ends], number: Rational, at: Int) {
+  require whole.is_split_into(pieces), whole.has(number), 0 <= at <= pieces.size
+  require at == 0 or not number.is_at_most(pieces[at - 1].end)
+  require at == pieces.size or number.is_at_most(pieces[at].end)
+  claim at < pieces.size and pieces[at].has(number)
+  claim every i in 0..at { not pieces[i].has(number) }
+
+  unfold lead(whole.start, pieces, whole.end)
+  prove every i in 0..at { pieces[i].end.is_at_most(pieces[at - 1].end) } by {
+    later_pieces_end_later(whole, pieces, i, at - 1)
+  }
+}
+
+proof fn later_pieces_end_later(whole: Ends, pieces: [Ends], i: Int, j: Int) {
+  require whole.is_split_into(pieces), 0 <= i <= j < pieces.size
+  claim pieces[i].end.is_at_most(pieces[j].end)
+
+  unfold lead(whole.start, pieces, whole.end)
+  if i < j { later_pieces_end_later(whole, pieces, i, j - 1) }
+}
+
 pub proof fn sums_keep_inclusion(x: Ends, inner_x: Ends, y: Ends, inner_y: Ends) {
   claim if x.includes(inner_x) and y.includes(inner_y) { x.add(y).includes(inner_x.add(inner_y)) }
 

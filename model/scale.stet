@@ -1,5 +1,5 @@
-// The prover does linear arithmetic on whole numbers by itself, but not on rationals. So a proof can
-// multiply its rationals by a common denominator, and the lemmas here then carry each sum and
+// The prover does linear arithmetic on whole numbers by itself, but not on rationals. So a proof
+// can multiply its rationals by a common denominator, and the lemmas here then carry each sum and
 // comparison over. None of this is compiled.
 
 import ./rational { Rational }
@@ -45,6 +45,7 @@ pub spec fn common(numbers: [Rational]) -> Int {
   prove every number in rest { clears(scale * last.bottom, number) } by {
     multiples_clear(number, scale, last.bottom)
   }
+
   scale * last.bottom
 }
 
@@ -74,7 +75,9 @@ pub proof fn scaled_sum(a: Rational, b: Rational, scale: Int) {
 
 pub proof fn scaled_negation(a: Rational, scale: Int) {
   about a.neg(), clears(scale, a)
-  claim if clears(scale, a) { clears(scale, a.neg()) and scaled(a.neg(), scale) == -scaled(a, scale) }
+  claim if clears(scale, a) {
+    clears(scale, a.neg()) and scaled(a.neg(), scale) == -scaled(a, scale)
+  }
 
   if clears(scale, a) {
     unfold clears(scale, a)

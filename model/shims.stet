@@ -73,16 +73,24 @@ pub spec fn Job.scale_with(self, range: Ends, number: Rational) -> Int {
   ])
 }
 
-pub proof fn reach_is_possible(job: Job, shim: Ends) {
+pub proof fn readings_run_forward(job: Job) {
   require job.is_valid()
-  claim job.readings().is_forward() and job.readings().includes(job.reach(shim))
+  claim job.readings().is_forward()
+
+  prove job.scale_with(job.known, job.gauge_error) > 0
+}
+
+pub proof fn reach_is_possible(job: Job, shim: Ends) {
+  about job.reach(shim)
+  claim if job.is_valid() { job.readings().includes(job.reach(shim)) }
 
   prove job.scale_with(shim, shim.start) > 0
 
   unfold job.reach(shim)
 }
 
-proof fn reach_by_extremes(job: Job, shim: Ends, reading: Rational) {
+// A reading is possible if some stack gives it, and in a shim's reach if the extreme ones fit.
+pub proof fn reach_by_extremes(job: Job, shim: Ends, reading: Rational) {
   require job.is_valid()
   claim job.readings().has(reading) == job.stacks_at(reading).is_forward()
   claim job.reach(shim).has(reading)

@@ -1,6 +1,8 @@
 // Shim charts, which tell an assembler which shim to fit for each reading of the gauge.
 
-import ./assembly { Assembly, BadInput }
+import ../model/ends
+import ../model/shims { Job }
+import ./assembly { Assembly, BadInput, job_of }
 import ./cover { Gaps }
 import ./fraction { Fraction }
 import ./interval { Interval }
@@ -16,6 +18,13 @@ ShimRow is Shown {
 // The rows run from the lowest possible reading to the highest, and each starts where the last
 // ended.
 pub type ShimChart { assembly: Assembly, pub readonly rows: List<ShimRow> }
+  claim @job().readings().is_split_into(@rows.map(row => row.readings.value()))
+  claim every row in @rows {
+    row.shim.value().is_forward() and @job().reach(row.shim.value()).includes(row.readings.value())
+  }
+
+// What the chart is for, for use in claims.
+pub spec fn ShimChart.job(self) -> Job { @assembly.job() }
 
 ShimChart is Equal
 
@@ -31,6 +40,8 @@ pub fn ShimChart.from_stock(
   gauge_error: Fraction,
   stock: [Interval],
 ) -> ShimChart fails BadInput | Gaps {
+  claim if succeeds { result.job() == job_of(known, target, gauge_error) }
+
   assembly = Assembly(known, target, gauge_error)
   if stock.first_where(shim => shim.is_reversed()) is some(shim) {
     fail BadInput.reversed_shim(shim)
@@ -49,14 +60,21 @@ pub fn ShimChart.to_order(
   shim_tolerance: Fraction,
   max_sizes: Int,
 ) -> ShimChart fails BadInput | NoSizesWillDo | TooManySizes {
+  claim if succeeds { result.job() == job_of(known, target, gauge_error) }
+
   assembly = Assembly(known, target, gauge_error)
-  shims = sizes.choose_sizes(assembly, shim_tolerance, max_sizes)
-  chart_shims(assembly, shims) catch _ { panic("the sizes leave no gaps") }
+  ordered = sizes.choose_sizes(assembly, shim_tolerance, max_sizes)
+  chart_shims(assembly, ordered) catch _ { panic("the sizes leave no gaps") }
 }
 
-fn chart_shims(assembly: Assembly, shims: [Interval]) -> ShimChart fails Gaps {
-  choices = cover.cover(assembly.readings(), shims.map(shim => assembly.reach(shim)))
-  rows = choices.map(choice => ShimRow { readings: choice.readings, shim: shims[choice.position] })
+fn chart_shims(assembly: Assembly, stock: [Interval]) -> ShimChart fails Gaps {
+  proved require every shim in stock { shim.value().is_forward() }
+  claim if succeeds { result.job() == assembly.job() }
+
+  reaches = stock.map(shim => assembly.reach(shim))
+  choices = cover.cover(assembly.readings(), reaches)
+  rows = choices.map(choice => ShimRow { readings: choice.readings, shim: stock[choice.position] })
+  prove rows.map(row => row.readings.value()) == cover.ranges(choices)
   ShimChart { assembly, rows }
 }
 
@@ -75,9 +93,47 @@ OutsideChart is Shown {
 
 // Looks a reading up. One on the border of two rows belongs to the earlier.
 pub fn ShimChart.fit(self, reading: Fraction) -> Fit fails OutsideChart {
+  claim succeeds == @job().readings().has(reading.value())
+  claim if succeeds { result.shim.value().is_forward() }
+  claim if succeeds { @job().suits(result.shim.value(), reading.value()) }
+  claim if succeeds {
+    result.totals.value() == @job().stacks_at(reading.value()).add(result.shim.value())
+  }
+
+  // The shim is that of the first row to have the reading.
+  claim if succeeds {
+    any i, row in @rows {
+      row.shim == result.shim
+        and row.readings.value().has(reading.value())
+        and every earlier in @rows[..i] { not earlier.readings.value().has(reading.value()) }
+    }
+  }
+
   readings = @assembly.readings()
   if not readings.touches(reading) { fail OutsideChart { reading, readings } }
 
-  row = @rows[@rows.partition_point(earlier => not reading.is_at_most(earlier.readings.end))]
+  row = @rows[@find_row(reading)]
   Fit { shim: row.shim, totals: @assembly.stacks_at(reading).add(row.shim) }
+}
+
+// Returns the position of the first row that has a reading. It's a binary search, written out since
+// a proof can't follow `partition_point` through comparisons of big numbers.
+fn ShimChart.find_row(self, reading: Fraction) -> Size {
+  spec pieces = @rows.map(row => row.readings.value())
+  proved require @job().readings().has(reading.value())
+  claim result < @rows.size and @rows[result].readings.value().has(reading.value())
+  claim every row in @rows[..result] { not row.readings.value().has(reading.value()) }
+
+  var low: Size = 0, high = @rows.size
+  while low < high {
+    invariant low <= high <= @rows.size
+    invariant low == 0 or not reading.value().is_at_most(pieces[low - 1].end)
+    invariant high == @rows.size or reading.value().is_at_most(pieces[high].end)
+
+    middle = (low + high) / 2
+    if reading.is_at_most(@rows[middle].readings.end) { high = middle } else { low = middle + 1 }
+  }
+
+  proof ends.first_piece_with(@job().readings(), pieces, reading.value(), low)
+  low
 }

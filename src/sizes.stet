@@ -1,6 +1,7 @@
 // Chooses the sizes of shims that are made to order.
 
 import big { Integer }
+import ../model/scale
 import ./assembly { Assembly, BadInput }
 import ./fraction { Fraction }
 import ./interval { Interval }
@@ -25,6 +26,10 @@ TooManySizes is Shown {
 // Returns the fewest shims of ± `tolerance` that suit all possible readings, thickest first.
 pub fn choose_sizes(assembly: Assembly, tolerance: Fraction, max_sizes: Int) -> List<Interval>
     fails BadInput | NoSizesWillDo | TooManySizes {
+  claim if succeeds {
+    every shim in result { shim.value().is_forward() }
+  }
+
   if tolerance.sign() < 0 { fail BadInput.negative_shim_tolerance(tolerance) }
 
   // These are the sizes that suit every stack. If it's reversed, the sizes have to span it.
@@ -34,7 +39,7 @@ pub fn choose_sizes(assembly: Assembly, tolerance: Fraction, max_sizes: Int) -> 
 
   needed = count_sizes(nominal, step)
   if needed.to_int() is some(count) and count <= max_sizes {
-    return space_out(nominal, step, count).map(size => Interval.around(size, tolerance))
+    return space_out(nominal, step, count).map(size => shim_of(size, tolerance))
   }
 
   fail TooManySizes { needed, max_sizes }
@@ -54,6 +59,13 @@ fn space_out(nominal: Interval, step: Fraction, count: Int) -> List<Fraction> {
   spread = step.mul(Fraction.from_int(count - 1))
   largest = half(nominal.start.add(nominal.end).add(spread))
   List.filled_by(count, i => largest.sub(step.mul(Fraction.from_int(i))))
+}
+
+fn shim_of(size: Fraction, tolerance: Fraction) -> Interval {
+  proved require tolerance.value().sign() >= 0
+  claim result.value().is_forward() by { prove scale.common([size.value(), tolerance.value()]) > 0 }
+
+  Interval.around(size, tolerance)
 }
 
 fn twice(number: Fraction) -> Fraction { number.add(number) }
