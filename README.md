@@ -122,6 +122,7 @@ These hold for numbers of every size, in every call that returns. The claims are
 - `mul` agrees with Lakeyev's formula for Kaucher's product.
 - Inclusion is an order that flipping turns around. A meet is the largest interval inside both, and a join is the smallest around both.
 - A chart has a shim for every possible reading, and refuses any other. If you fit it, the assembly is within its target, however the gauge and the shim err within their limits.
+- `from_stock` refuses just the bad input that the table names. Otherwise it gives a chart exactly if every possible reading has a shim in the stock that suits it. The chart's shims are from the stock, and no fewer of them would do. This relies on a sort, whose order is checked on every call.
 - Only text that starts with a bracket can be read as a reversed interval, so `10 ± -0.1` can't become an adjustment.
 
 The proofs rely on the claims of Stet's `big` for arithmetic on whole numbers. Its gcd isn't proved, so this package has its own, in src/euclid.stet, which is proved to end and to give the greatest divisor.
@@ -131,6 +132,6 @@ The proofs rely on the claims of Stet's `big` for arithmetic on whole numbers. I
 - The words that a solution or a failure prints as, and the divisor or text that a failure names.
 - That calls don't panic. They're tried on generated fractions, and on some with thousands of digits.
 - That sums and products of thousands of parts don't stall.
-- Which shims a chart chooses, and its failures. Charts are compared with a slow model on small cases.
+- How a tie between shims is settled, the list of gaps, and the sizes that are made to order. Charts are compared with a slow model on small cases.
 
 Products and solutions are also compared with a brute-force search over small intervals, and the gcd with `big`'s.

@@ -185,6 +185,25 @@ pub proof fn order_of_ratios(a: Int, b: Int, c: Int, d: Int) {
   claim ratio(a, b).is_at_most(ratio(c, d)) == (a * d <= c * b)
 }
 
+// There's a number between any two.
+pub spec fn between(low: Rational, high: Rational) -> Rational {
+  opaque
+
+  require not high.is_at_most(low)
+  claim not result.is_at_most(low) and not high.is_at_most(result)
+
+  (top, bottom) = (low.top + high.top, low.bottom + high.bottom)
+  proof {
+    unfold high.is_at_most(low)
+    order_of_ratios(top, bottom, low.top, low.bottom)
+    order_of_ratios(high.top, high.bottom, top, bottom)
+    ratio_in_lowest_terms(low.top, low.bottom)
+    ratio_in_lowest_terms(high.top, high.bottom)
+  }
+
+  ratio(top, bottom)
+}
+
 proof fn scaling_keeps_sign(a: Int, a_scale: Int, b: Int, b_scale: Int) {
   require a_scale > 0, b_scale > 0, a * a_scale == b * b_scale
   claim (a >= 0) == (b >= 0)

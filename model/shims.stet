@@ -1,5 +1,6 @@
 // What it means for a shim to suit a reading, for claims to use. None of this is compiled.
 
+import ./covers { covers }
 import ./ends { Ends }
 import ./rational { Rational }
 import ./scale { clears }
@@ -33,6 +34,17 @@ pub spec fn Job.suits(self, shim: Ends, reading: Rational) -> Bool {
   }
 }
 
+// Whether every possible reading has one of these shims to suit it.
+pub spec fn Job.can_use(self, shims: [Ends]) -> Bool {
+  opaque
+
+  every reading: Rational {
+    if @readings().has(reading) {
+      any shim in shims { @suits(shim, reading) }
+    }
+  }
+}
+
 // The lowest and the highest stack that can give a possible reading.
 pub spec fn Job.stacks_at(self, reading: Rational) -> Ends {
   Ends {
@@ -44,6 +56,10 @@ pub spec fn Job.stacks_at(self, reading: Rational) -> Ends {
 // The readings that a shim suits, as `reach_is_what_suits` shows.
 pub spec fn Job.reach(self, shim: Ends) -> Ends {
   opaque
+
+  claim if @is_valid() { @readings().includes(result) }
+
+  prove @scale_with(shim, shim.start) > 0
 
   (low, high) = (@target.start.add(shim.start.neg()), @target.end.add(shim.end.neg()))
   Ends {
@@ -78,15 +94,6 @@ pub proof fn readings_run_forward(job: Job) {
   claim job.readings().is_forward()
 
   prove job.scale_with(job.known, job.gauge_error) > 0
-}
-
-pub proof fn reach_is_possible(job: Job, shim: Ends) {
-  about job.reach(shim)
-  claim if job.is_valid() { job.readings().includes(job.reach(shim)) }
-
-  prove job.scale_with(shim, shim.start) > 0
-
-  unfold job.reach(shim)
 }
 
 // A reading is possible if some stack gives it, and in a shim's reach if the extreme ones fit.
@@ -125,5 +132,31 @@ pub proof fn reach_is_what_suits(job: Job, shim: Ends, reading: Rational) {
       prove job.can_read(stacks.start, reading) and shim.has(shim.start)
       prove job.can_read(stacks.end, reading) and shim.has(shim.end)
     }
+  }
+}
+
+pub spec fn Job.reaches(self, shims: [Ends]) -> [Ends] { shims.map(shim => @reach(shim)) }
+
+pub proof fn usable_shims_cover(job: Job, shims: [Ends]) {
+  require job.is_valid(), every shim in shims { shim.is_forward() }
+  claim job.can_use(shims) == covers(job.reaches(shims), job.readings())
+
+  unfold job.can_use(shims)
+  unfold covers(job.reaches(shims), job.readings())
+}
+
+// No part of a stock can do with fewer shims than the longest steps through it take.
+pub proof fn no_fewer_would_do(job: Job, stock: [Ends], steps: [Ends], others: [Ends]) {
+  require job.is_valid(), every shim in stock { shim.is_forward() }
+  require covers.are_longest_steps(steps, job.reaches(stock), job.readings())
+  claim if (every shim in others { stock.has(shim) }) and job.can_use(others) {
+    steps.size <= others.size
+  }
+
+  if (every shim in others { stock.has(shim) }) and job.can_use(others) {
+    readings_run_forward(job)
+    usable_shims_cover(job, others)
+    prove every reach in job.reaches(others) { job.reaches(stock).has(reach) }
+    covers.longest_steps_are_fewest(steps, job.reaches(others), job.readings())
   }
 }

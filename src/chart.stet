@@ -1,11 +1,15 @@
 // Shim charts, which tell an assembler which shim to fit for each reading of the gauge.
 
-import ../model/ends
+part chart_proofs
+
+import ../model/covers
+import ../model/ends { Ends }
+import ../model/rational { Rational }
 import ../model/shims { Job }
 import ./assembly { Assembly, BadInput, job_of }
 import ./cover { Gaps }
 import ./fraction { Fraction }
-import ./interval { Interval }
+import ./interval { Interval, values }
 import ./sizes { NoSizesWillDo, TooManySizes }
 
 // The shim to use for some readings.
@@ -32,6 +36,17 @@ ShimChart is Shown {
   fn text(self) -> Text { @rows.map(row => "{row}").join("\n") }
 }
 
+// Whether the chart's shims are from this stock, and no shorter list of the stock's would do.
+pub spec fn ShimChart.is_fewest_of(self, stock: [Interval]) -> Bool {
+  opaque
+
+  (every row in @rows { stock.has(row.shim) }) and every others: List<Interval> {
+    if (every shim in others { stock.has(shim) }) and @job().can_use(values(others)) {
+      @rows.size <= others.size
+    }
+  }
+}
+
 // Charts the fewest shims from the stock that suit all possible readings. Each row takes, of the
 // shims that suit its start, the one that suits the highest reading, or the earliest if they tie.
 pub fn ShimChart.from_stock(
@@ -40,7 +55,11 @@ pub fn ShimChart.from_stock(
   gauge_error: Fraction,
   stock: [Interval],
 ) -> ShimChart fails BadInput | Gaps {
-  claim if succeeds { result.job() == job_of(known, target, gauge_error) }
+  spec job = job_of(known, target, gauge_error)
+  spec is_valid = job.is_valid() and every shim in stock { shim.value().is_forward() }
+  claim (fails BadInput) == not is_valid
+  claim if is_valid { succeeds == job.can_use(values(stock)) }
+  claim if succeeds { result.job() == job and result.is_fewest_of(stock) }
 
   assembly = Assembly(known, target, gauge_error)
   if stock.first_where(shim => shim.is_reversed()) is some(shim) {
@@ -68,14 +87,21 @@ pub fn ShimChart.to_order(
 }
 
 fn chart_shims(assembly: Assembly, stock: [Interval]) -> ShimChart fails Gaps {
+  spec job = assembly.job()
   proved require every shim in stock { shim.value().is_forward() }
-  claim if succeeds { result.job() == assembly.job() }
+  claim succeeds == job.can_use(values(stock))
+  claim if succeeds { result.job() == job and result.is_fewest_of(stock) }
 
   reaches = stock.map(shim => assembly.reach(shim))
+  prove values(reaches) == job.reaches(values(stock))
+  proof shims.usable_shims_cover(job, values(stock))
   choices = cover.cover(assembly.readings(), reaches)
   rows = choices.map(choice => ShimRow { readings: choice.readings, shim: stock[choice.position] })
   prove rows.map(row => row.readings.value()) == cover.ranges(choices)
-  ShimChart { assembly, rows }
+  chart = ShimChart { assembly, rows }
+  proof chart.shows_the_stock_will_do(stock)
+  proof chart.takes_the_longest_steps(stock)
+  chart
 }
 
 // The shim to fit for a reading, and exactly the totals that the assembly can then have.

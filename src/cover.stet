@@ -1,9 +1,12 @@
 // Chooses the fewest shims whose reaches cover all of the possible readings, or finds the gaps.
 
+part cover_proofs
+
+import ../model/covers { covers }
 import ../model/ends { Ends }
 import ../model/rational { Rational }
 import ./fraction { Fraction }
-import ./interval { Interval }
+import ./interval { Interval, values }
 
 // The two ends of each unbroken stretch of possible readings that no shim suits, lowest first. A
 // shim may suit an end itself, so one gap can start where another ends.
@@ -31,9 +34,14 @@ fn is_below(a: Fraction, b: Fraction) -> Bool {
 
 // Splits the readings among the fewest shims, lowest first.
 pub fn cover(readings: Interval, reaches: [Interval]) -> List<Choice> fails Gaps {
+  spec all_reaches = values(reaches)
   proved require readings.value().is_forward()
   proved require every reach in reaches { readings.value().includes(reach.value()) }
-  claim if succeeds { readings.value().is_split_into(ranges(result)) }
+  claim if fails { not covers(all_reaches, readings.value()) }
+  claim if succeeds {
+    covers.are_longest_steps(ranges(result), all_reaches, readings.value())
+  }
+
   claim if succeeds {
     every choice in result {
       choice.position < reaches.size
@@ -42,46 +50,56 @@ pub fn cover(readings: Interval, reaches: [Interval]) -> List<Choice> fails Gaps
   }
 
   candidates = candidates_by_start(reaches)
+  proof candidates_stand_for(candidates, reaches, readings.value())
   if candidates.is_empty() { fail Gaps { gaps: [readings] } }
 
   gaps = find_gaps(readings, candidates)
   if not gaps.is_empty() { fail Gaps { gaps } }
-  choose(readings, candidates)
-}
+  chosen = choose(readings, candidates)
+  proof unfold ends.lead(readings.start.value(), ranges(chosen), readings.end.value())
+  prove every i in 0..chosen.size { ranges(chosen)[i].is_forward() }
+  prove every choice in chosen { covers.stop_by(all_reaches, choice.range()) } by {
+    longest_of_all(choice, candidates, reaches)
+  }
 
-spec fn Choice.is_from(self, reaches: [Interval]) -> Bool {
-  @position < reaches.size and @range() == reaches[@position].value() and @range().is_forward()
+  chosen
 }
 
 // Returns the whole reach of each shim that suits any reading, in order of their starts.
 fn candidates_by_start(reaches: [Interval]) -> List<Choice> {
   claim every candidate in result { candidate.is_from(reaches) }
+  claim has_all_of(result, reaches) and is_by_start(result)
 
   var candidates = List<Choice>()
   for position, reach in reaches {
     invariant every candidate in candidates { candidate.is_from(reaches) }
+    invariant has_all_of(candidates, reaches[..position])
 
     if not reach.is_reversed() { candidates.push(Choice { readings: reach, position }) }
   }
 
   candidates.sort_with((a, b) => is_below(a.readings.start, b.readings.start))
+
+  // A proof can't follow a sort through comparisons of big numbers, so the order is checked.
+  for at in 1..candidates.size {
+    invariant is_by_start(candidates[..min(at, candidates.size)])
+
+    if is_below(candidates[at].readings.start, candidates[at - 1].readings.start) {
+      panic("they were just sorted")
+    }
+  }
+
   candidates
 }
 
-// The highest reading that any of the candidates reaches, or else the lowest possible one.
-spec fn highest(readings: Ends, candidates: [Choice]) -> Rational {
-  last = candidates.last() else return readings.start
-  highest(readings, candidates[..candidates.size - 1]).max(last.range().end)
-}
-
-// Whether each candidate starts at a reading that those before it reach.
-spec fn are_linked(readings: Ends, candidates: [Choice]) -> Bool {
-  every i in 0..candidates.size {
-    candidates[i].range().start.is_at_most(highest(readings, candidates[..i]))
-  }
-}
-
 fn find_gaps(readings: Interval, candidates: [Choice]) -> List<Interval> {
+  spec is_covered = covers(ranges(candidates), readings.value())
+  proved require is_by_start(candidates)
+  proved require every candidate in candidates {
+    candidate.range().start.is_at_most(readings.end.value())
+  }
+
+  claim if is_covered { result.is_empty() }
   claim if result.is_empty() {
     are_linked(readings.value(), candidates)
       and readings.end.value().is_at_most(highest(readings.value(), candidates))
@@ -91,12 +109,15 @@ fn find_gaps(readings: Interval, candidates: [Choice]) -> List<Interval> {
   for at, candidate in candidates {
     invariant reached.value() == highest(readings.value(), candidates[..at])
     invariant if gaps.is_empty() { are_linked(readings.value(), candidates[..at]) }
+    invariant if is_covered { gaps.is_empty() }
 
     reach = candidate.readings
+    proof a_jump_leaves_a_gap(readings.value(), candidates, at, reach.start.value())
     if is_below(reached, reach.start) { gaps.push(Interval(reached, reach.start)) }
     reached = reached.max(reach.end)
   }
 
+  proof a_jump_leaves_a_gap(readings.value(), candidates, candidates.size, readings.end.value())
   if is_below(reached, readings.end) { gaps.push(Interval(reached, readings.end)) }
   gaps
 }
@@ -113,14 +134,6 @@ fn Choice.beats(self, other: Choice) -> Bool {
   is_below(other.readings.end, @readings.end)
 }
 
-spec fn Choice.is_part_of(self, candidates: [Choice]) -> Bool {
-  opaque
-
-  any candidate in candidates {
-    candidate.position == @position and candidate.range().includes(@range())
-  }
-}
-
 // Returns the row that a candidate makes, if it's used from `start` to the end of its reach.
 fn Choice.from(self, start: Fraction) -> Choice {
   Choice { readings: Interval(start, @readings.end), position: @position }
@@ -135,7 +148,10 @@ fn choose(readings: Interval, candidates: [Choice]) -> List<Choice> {
   }
 
   proved require are_linked(all, candidates), all.end.is_at_most(highest(all, candidates))
+  proved require is_by_start(candidates)
   claim all.is_split_into(ranges(result))
+  claim every choice in result { choice.is_longest_of(candidates) }
+  claim result.size == 1 or every choice in result { not all.end.is_at_most(choice.range().start) }
   claim every choice in result { choice.is_part_of(candidates) }
 
   var chosen = List<Choice>(), start = readings.start, best = candidates[0]
@@ -143,12 +159,16 @@ fn choose(readings: Interval, candidates: [Choice]) -> List<Choice> {
     invariant candidates.has(best) and best.range().has(start.value())
     invariant highest(all, candidates[..at]).is_at_most(best.range().end)
     invariant every choice in chosen { choice.is_part_of(candidates) }
+    invariant every choice in chosen { choice.is_longest_of(candidates) }
+    invariant every choice in chosen { not all.end.is_at_most(choice.range().start) }
+    invariant chosen.is_empty() or not all.end.is_at_most(start.value())
     invariant ends.lead(all.start, ranges(chosen), start.value())
 
     // From here on, no candidate suits this row's start, so the best so far takes the row.
     if is_below(start, candidate.readings.start) {
       if readings.end.is_at_most(best.readings.end) { break }
       proof adds_a_row(all.start, chosen, best, start, candidates)
+      prove best.from(start).is_longest_of(candidates)
       chosen.push(best.from(start))
       start = best.readings.end
     }
@@ -160,20 +180,4 @@ fn choose(readings: Interval, candidates: [Choice]) -> List<Choice> {
   proof adds_a_row(all.start, chosen, best, start, candidates)
   chosen.push(best.from(start))
   chosen
-}
-
-proof fn adds_a_row(
-  lowest: Rational,
-  chosen: [Choice],
-  best: Choice,
-  start: Fraction,
-  candidates: [Choice],
-) {
-  require candidates.has(best), best.range().has(start.value())
-  require ends.lead(lowest, ranges(chosen), start.value())
-  claim best.from(start).is_part_of(candidates)
-  claim ends.lead(lowest, ranges(chosen + [best.from(start)]), best.range().end)
-
-  unfold best.from(start).is_part_of(candidates)
-  ends.one_more_piece(lowest, ranges(chosen), best.from(start).range())
 }

@@ -14,6 +14,8 @@ pub data Interval { start: Fraction, end: Fraction }
 // The numbers that the ends stand for, which is what claims compare.
 pub spec fn Interval.value(self) -> Ends { Ends { start: @start.value(), end: @end.value() } }
 
+pub spec fn values(intervals: [Interval]) -> [Ends] { intervals.map(each => each.value()) }
+
 // Two intervals are `==` exactly if their ends stand for the same numbers.
 pub proof fn Interval.equals_by_value(self, other: Interval) {
   claim (self == other) == (@value() == other.value())

@@ -1,0 +1,55 @@
+// The lemmas that the proofs in chart.stet use. None of this is compiled.
+
+part of chart
+
+import ../model/covers
+import ../model/ends { Ends }
+import ../model/rational { Rational }
+import ../model/shims
+import ./interval { Interval, values }
+
+spec fn ShimChart.steps(self) -> [Ends] { @rows.map(row => row.readings.value()) }
+
+proof fn ShimChart.shows_the_stock_will_do(self, stock: [Interval]) {
+  require every row in @rows { stock.has(row.shim) }
+  claim @job().can_use(values(stock))
+
+  prove every reading: Rational {
+    if @job().readings().has(reading) {
+      any shim in values(stock) { @job().suits(shim, reading) }
+    }
+  } by {
+    @has_a_shim_for(reading, stock)
+  }
+
+  unfold @job().can_use(values(stock))
+}
+
+proof fn ShimChart.has_a_shim_for(self, reading: Rational, stock: [Interval]) {
+  require @job().readings().has(reading), every row in @rows { stock.has(row.shim) }
+  claim any shim in values(stock) { @job().suits(shim, reading) }
+
+  covers.pieces_cover(@job().readings(), @steps(), reading)
+  if @steps().find_where(step => step.has(reading)) is some(at) {
+    prove @job().suits(@rows[at].shim.value(), reading)
+    prove values(stock).has(@rows[at].shim.value())
+  }
+}
+
+proof fn ShimChart.takes_the_longest_steps(self, stock: [Interval]) {
+  require every row in @rows { stock.has(row.shim) }
+  require every shim in stock { shim.value().is_forward() }
+  require covers.are_longest_steps(@steps(), @job().reaches(values(stock)), @job().readings())
+  claim @is_fewest_of(stock)
+
+  prove every others: List<Interval> {
+    if (every shim in others { stock.has(shim) }) and @job().can_use(values(others)) {
+      @rows.size <= others.size
+    }
+  } by {
+    prove every shim in values(others) { values(stock).has(shim) }
+    shims.no_fewer_would_do(@job(), values(stock), @steps(), values(others))
+  }
+
+  unfold @is_fewest_of(stock)
+}
