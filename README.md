@@ -121,9 +121,17 @@ These hold for numbers of every size, in every call that returns. The claims are
 - `div`, `inverse` and `solve_product` fail if the divisor touches zero, and never otherwise.
 - `mul` agrees with Lakeyev's formula for Kaucher's product.
 - Inclusion is an order that flipping turns around. A meet is the largest interval inside both, and a join is the smallest around both.
-- A chart has a shim for every possible reading, and refuses any other. If you fit it, the assembly is within its target, however the gauge and the shim err within their limits.
-- `from_stock` refuses just the bad input that the table names. Otherwise it gives a chart exactly if every possible reading has a shim in the stock that suits it. The chart's shims are from the stock, and no fewer of them would do. This relies on a sort, whose order is checked on every call.
 - Only text that starts with a bracket can be read as a reversed interval, so `10 ± -0.1` can't become an adjustment.
+
+For shim charts, where model/shims.stet defines what "suits" means:
+- A chart's rows run from the lowest possible reading to the highest, each starting where the last ended. `fit` refuses just the readings outside them, and otherwise gives the shim of the first row that has the reading.
+- If you fit that shim, the assembly is within the `totals`, and those are within the target, however the gauge and the shim err within their limits. Both ends of the totals can really happen.
+- `from_stock` and `to_order` fail with `BadInput` exactly if an interval is reversed, or the error or the tolerance is negative.
+- Otherwise, `from_stock` gives a chart exactly if every possible reading has a shim in the stock that suits it. The chart's shims are from the stock, and no fewer of them would do.
+- `to_order`'s shims have your tolerance, there are no more than you accept, and no fewer of that tolerance would do, whatever their sizes. It never says that no number would do if some would.
+- If it says how many sizes are needed, that's more than you accept, and no fewer would do. Accepting that many, if it fits in an Int, gives a chart with that many rows.
+
+Making a chart uses Stet's sort, whose order isn't proved here, but is checked on every call.
 
 The proofs rely on the claims of Stet's `big` for arithmetic on whole numbers. Its gcd isn't proved, so this package has its own, in src/euclid.stet, which is proved to end and to give the greatest divisor.
 
@@ -132,6 +140,7 @@ The proofs rely on the claims of Stet's `big` for arithmetic on whole numbers. I
 - The words that a solution or a failure prints as, and the divisor or text that a failure names.
 - That calls don't panic. They're tried on generated fractions, and on some with thousands of digits.
 - That sums and products of thousands of parts don't stall.
-- How a tie between shims is settled, the list of gaps, and the sizes that are made to order. Charts are compared with a slow model on small cases.
+- Which of several equally short charts you get, including ties and the spacing and centering of sizes. Also the list of gaps, the other numbers in a chart's failures, and how charts and those failures print.
+- That stocks and orders of thousands of shims don't stall.
 
-Products and solutions are also compared with a brute-force search over small intervals, and the gcd with `big`'s.
+Products and solutions are also compared with a brute-force search over small intervals, charts with a slow model that tries every reading on a grid, and the gcd with `big`'s.

@@ -1,10 +1,13 @@
 // The package's laws that take more than one call to state. Users can't import this file.
 // Most are functions that make the real calls, and are proved to return true whenever they return.
 
-import ./kaucher { Fit, Fraction, Interval, ShimChart, solve_product, solve_sum }
+import ./kaucher { Fit, Fraction, Interval, ShimChart, TooManySizes, solve_product, solve_sum }
 import ./model/ends
+import ./model/orders { Order }
 import ./model/rational { Rational }
 import ./model/shims
+import ./src/assembly { job_of }
+import ./src/interval { values }
 
 // A meet is the largest interval inside both, and a join is the smallest that includes both.
 pub proof fn meets_and_joins_are_tight(a: Interval, b: Interval, other: Interval) {
@@ -271,4 +274,69 @@ pub fn a_fitted_shim_meets_the_target(
   }
 
   target.includes(totals) and (not shim.touches(thickness) or totals.touches(stack.add(thickness)))
+}
+
+// Take any shims of the given tolerance that would do, however they're spaced. Then an order is
+// never said to be impossible, and neither its chart nor the number that it's said to need is
+// larger.
+pub fn no_fewer_sizes_would_do(
+  known: Interval,
+  target: Interval,
+  gauge_error: Fraction,
+  tolerance: Fraction,
+  max_sizes: Int,
+  others: [Interval],
+) -> Bool {
+  spec order = Order { job: job_of(known, target, gauge_error), tolerance: tolerance.value() }
+  claim if order.is_valid() and order.can_use(values(others)) { succeeds and result }
+
+  proof if order.is_valid() and order.can_use(values(others)) {
+    orders.fewer_sizes_fail(order, values(others))
+    unfold orders.can_span(order.nominal(), order.step(), others.size)
+  }
+
+  chart = ShimChart.to_order(
+    known, target, gauge_error, tolerance, max_sizes,
+  ) catch TooManySizes(e) {
+    proof orders.more_sizes_span_too(
+      order.nominal(),
+      order.step(),
+      others.size,
+      e.needed.value() - 1,
+    )
+    return e.needed.to_int() is some(needed) and max_sizes < needed <= others.size
+  }
+
+  proof orders.more_sizes_span_too(order.nominal(), order.step(), others.size, chart.rows.size - 1)
+  chart.rows.size <= others.size
+}
+
+// If I'm told how many sizes are needed, then accepting that many gets me a chart of that many.
+pub fn the_sizes_needed_are_enough(
+  known: Interval,
+  target: Interval,
+  gauge_error: Fraction,
+  tolerance: Fraction,
+  max_sizes: Int,
+) -> Bool {
+  spec order = Order { job: job_of(known, target, gauge_error), tolerance: tolerance.value() }
+  claim result
+
+  _ = ShimChart.to_order(known, target, gauge_error, tolerance, max_sizes) catch failure {
+    TooManySizes(e) = failure else return true
+    needed = e.needed.to_int() else return true
+    proof unfold orders.can_span(order.nominal(), order.step(), needed)
+    chart = ShimChart.to_order(known, target, gauge_error, tolerance, needed) catch again {
+      proof if again is TooManySizes(more) {
+        orders.more_sizes_span_too(order.nominal(), order.step(), needed, more.needed.value() - 1)
+      }
+
+      return false
+    }
+
+    proof orders.more_sizes_span_too(order.nominal(), order.step(), chart.rows.size, needed - 1)
+    return chart.rows.size == needed
+  }
+
+  true
 }

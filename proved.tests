@@ -38,3 +38,12 @@ test "the law of a fitted shim runs to its end" (first: Sample, second: Sample) 
   reading = each(stack.sub(error), stack.add(error))
   expect a_fitted_shim_meets_the_target(chart, target, stack, reading, thickness)
 }
+
+test "the laws of ordered sizes run to their end" {
+  (known, target) = (Interval.from_ints(0, 10), Interval.from_ints(20, 26))
+  (one, max_sizes) = (Fraction.from_int(1), each(0, 4, 10))
+  others = [21, 19, 18, 17, 15].map(size => Interval.from_ints(size - 1, size + 1))
+  expect ShimChart.from_stock(known, target, one, others) succeeds
+  expect no_fewer_sizes_would_do(known, target, one, one, max_sizes, others)
+  expect the_sizes_needed_are_enough(known, target, one, one, max_sizes)
+}

@@ -47,7 +47,7 @@ spec fn just_above(number: Rational, limit: Rational, ranges: [Ends]) -> Rationa
   }
 }
 
-spec fn ended_by(ranges: [Ends], number: Rational) -> Int {
+pub spec fn ended_by(ranges: [Ends], number: Rational) -> Int {
   ranges.count(range => range.end.is_at_most(number))
 }
 

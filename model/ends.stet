@@ -6,6 +6,10 @@ pub spec data Ends { start: Rational, end: Rational }
 
 pub spec fn point(number: Rational) -> Ends { Ends { start: number, end: number } }
 
+pub spec fn around(center: Rational, radius: Rational) -> Ends {
+  Ends { start: center.add(radius.neg()), end: center.add(radius) }
+}
+
 pub spec fn Ends.flip(self) -> Ends { Ends { start: @end, end: @start } }
 
 pub spec fn Ends.add(self, other: Ends) -> Ends {

@@ -106,3 +106,36 @@ pub proof fn scaled_sign(a: Rational, scale: Int) {
 
   unfold clears(scale, a)
 }
+
+pub proof fn scaled_multiple(a: Rational, count: Int, scale: Int) {
+  about a.mul(rational.whole(count)), clears(scale, a)
+  claim if clears(scale, a) {
+    clears(scale, a.mul(rational.whole(count)))
+      and scaled(a.mul(rational.whole(count)), scale) == scaled(a, scale) * count
+  }
+
+  if clears(scale, a) {
+    is_its_ratio(a, scale)
+    rational.ratio_in_lowest_terms(count, 1)
+    rational.arithmetic_of_ratios(scaled(a, scale), scale, count, 1)
+    scales_to(a.mul(rational.whole(count)), scale, scaled(a, scale) * count)
+  }
+}
+
+pub proof fn scaled_equality(a: Rational, b: Rational, scale: Int) {
+  require clears(scale, a), clears(scale, b), scaled(a, scale) == scaled(b, scale)
+  claim a == b
+
+  is_its_ratio(a, scale)
+  is_its_ratio(b, scale)
+}
+
+pub proof fn halves_add_up(a: Rational) {
+  spec half = a.mul(rational.whole(2).inverse())
+  claim half.add(half) == a
+
+  factor = common([half])
+  rational.mul_cancels(a, rational.whole(2))
+  scaled_multiple(half, 2, factor)
+  scaled_equality(half.add(half), half.mul(rational.whole(2)), factor)
+}

@@ -4,6 +4,7 @@ part chart_proofs
 
 import ../model/covers
 import ../model/ends { Ends }
+import ../model/orders { Order }
 import ../model/rational { Rational }
 import ../model/shims { Job }
 import ./assembly { Assembly, BadInput, job_of }
@@ -79,11 +80,31 @@ pub fn ShimChart.to_order(
   shim_tolerance: Fraction,
   max_sizes: Int,
 ) -> ShimChart fails BadInput | NoSizesWillDo | TooManySizes {
-  claim if succeeds { result.job() == job_of(known, target, gauge_error) }
+  spec order = Order { job: job_of(known, target, gauge_error), tolerance: shim_tolerance.value() }
+  claim (fails BadInput) == not order.is_valid()
+  claim if succeeds { result.job() == order.job and result.rows.size <= max_sizes }
+  claim if succeeds {
+    every row in result.rows { order.allows(row.shim.value()) }
+  }
+
+  claim if succeeds { order.needs(result.rows.size) }
+  claim if fails NoSizesWillDo(_) {
+    not order.nominal().is_forward() and order.step().sign() <= 0
+  }
+
+  claim if fails TooManySizes(e) {
+    e.needed.value() > max_sizes and order.needs(e.needed.value())
+  }
 
   assembly = Assembly(known, target, gauge_error)
   ordered = sizes.choose_sizes(assembly, shim_tolerance, max_sizes)
-  chart_shims(assembly, ordered) catch _ { panic("the sizes leave no gaps") }
+  chart = chart_shims(assembly, ordered) catch _ {
+    prove false  // This shows that the panic can't happen.
+    panic("the sizes leave no gaps")
+  }
+
+  proof chart.uses_every_size(order, ordered)
+  chart
 }
 
 fn chart_shims(assembly: Assembly, stock: [Interval]) -> ShimChart fails Gaps {

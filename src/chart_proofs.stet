@@ -4,6 +4,7 @@ part of chart
 
 import ../model/covers
 import ../model/ends { Ends }
+import ../model/orders { Order }
 import ../model/rational { Rational }
 import ../model/shims
 import ./interval { Interval, values }
@@ -52,4 +53,18 @@ proof fn ShimChart.takes_the_longest_steps(self, stock: [Interval]) {
   }
 
   unfold @is_fewest_of(stock)
+}
+
+proof fn ShimChart.uses_every_size(self, order: Order, ordered: List<Interval>) {
+  require order.is_valid(), order.job == @job(), order.can_use(values(ordered))
+  require order.needs(ordered.size), @is_fewest_of(ordered)
+  claim @rows.size == ordered.size and every row in @rows { order.allows(row.shim.value()) }
+
+  unfold @is_fewest_of(ordered)
+  prove @rows.size <= ordered.size
+  prove every row in @rows { order.allows(row.shim.value()) }
+  used = @rows.map(row => row.shim)
+  @shows_the_stock_will_do(used)
+  orders.fewer_sizes_fail(order, values(used))
+  orders.more_sizes_span_too(order.nominal(), order.step(), @rows.size, ordered.size - 1)
 }

@@ -1,10 +1,13 @@
 // Chooses the sizes of shims that are made to order.
 
 import big { Integer }
+import ../model/ends { Ends }
+import ../model/orders { Order, can_span }
+import ../model/rational { Rational }
 import ../model/scale
 import ./assembly { Assembly, BadInput }
 import ./fraction { Fraction }
-import ./interval { Interval }
+import ./interval { Interval, values }
 
 // One size isn't enough, and more can't help, since the step between them isn't positive.
 pub data NoSizesWillDo { step: Fraction }
@@ -26,8 +29,19 @@ TooManySizes is Shown {
 // Returns the fewest shims of ± `tolerance` that suit all possible readings, thickest first.
 pub fn choose_sizes(assembly: Assembly, tolerance: Fraction, max_sizes: Int) -> List<Interval>
     fails BadInput | NoSizesWillDo | TooManySizes {
+  spec order = Order { job: assembly.job(), tolerance: tolerance.value() }
+  claim (fails BadInput) == not order.is_valid()
+  claim if succeeds { result.size <= max_sizes and order.needs(result.size) }
   claim if succeeds {
-    every shim in result { shim.value().is_forward() }
+    order.can_use(values(result)) and every shim in result { shim.value().is_forward() }
+  }
+
+  claim if fails NoSizesWillDo(_) {
+    not order.nominal().is_forward() and order.step().sign() <= 0
+  }
+
+  claim if fails TooManySizes(e) {
+    e.needed.value() > max_sizes and order.needs(e.needed.value())
   }
 
   if tolerance.sign() < 0 { fail BadInput.negative_shim_tolerance(tolerance) }
@@ -37,43 +51,115 @@ pub fn choose_sizes(assembly: Assembly, tolerance: Fraction, max_sizes: Int) -> 
   nominal = Interval(solution.start.add(tolerance), solution.end.sub(tolerance))
   step = assembly.target.width().sub(twice(tolerance)).sub(twice(assembly.gauge_error))
 
+  prove nominal.value() == order.nominal() and step.value() == order.step()
+
   needed = count_sizes(nominal, step)
   if needed.to_int() is some(count) and count <= max_sizes {
-    return space_out(nominal, step, count).map(size => shim_of(size, tolerance))
+    sizes = space_out(nominal, step, count)
+    shims = with_tolerance(sizes, tolerance)
+    proof spaced_shims_do(order, sizes, shims)
+    return shims
   }
 
   fail TooManySizes { needed, max_sizes }
 }
 
 fn count_sizes(nominal: Interval, step: Fraction) -> Integer fails NoSizesWillDo {
+  claim succeeds == (nominal.value().is_forward() or step.value().sign() > 0)
+  claim if succeeds {
+    can_span(nominal.value(), step.value(), result.value())
+      and not can_span(nominal.value(), step.value(), result.value() - 1)
+  } by {
+    unfold can_span(nominal.value(), step.value(), result.value())
+    unfold can_span(nominal.value(), step.value(), result.value() - 1)
+  }
+
   // One size needs no gauge, so the step doesn't matter.
   if not nominal.is_reversed() { return Integer.from_int(1) }
   if step.sign() <= 0 { fail NoSizesWillDo { step } }
 
-  steps = nominal.start.sub(nominal.end).div(step) else panic("the step isn't zero")
-  round_up(steps).add_int(1)
+  steps_across(nominal.flip().width(), step).add_int(1)
+}
+
+// Returns the fewest steps that add up to at least `distance`.
+fn steps_across(distance: Fraction, step: Fraction) -> Integer {
+  proved require step.value().sign() > 0
+  claim distance.value().is_at_most(step.value().mul(rational.whole(result.value())))
+  claim not distance.value().is_at_most(step.value().mul(rational.whole(result.value() - 1)))
+  claim (result.value() > 0) == (distance.value().sign() > 0)
+
+  exact = distance.div(step) else panic("the step isn't zero")
+  steps = round_up(exact)
+  proof {
+    rational.mul_cancels(distance.value(), step.value())
+    rational.mul_keeps_order(step.value(), exact.value(), rational.whole(steps.value()))
+    rational.mul_keeps_order(step.value(), exact.value(), rational.whole(steps.value() - 1))
+  }
+
+  steps
 }
 
 // Returns `count` sizes that are a step apart and centered on `nominal`, largest first.
 fn space_out(nominal: Interval, step: Fraction, count: Int) -> List<Fraction> {
+  proved require can_span(nominal.value(), step.value(), count)
+  proved require not can_span(nominal.value(), step.value(), count - 1)
+  claim result.size == count
+  claim orders.are_spaced(result.map(size => size.value()), nominal.value(), step.value())
+
   spread = step.mul(Fraction.from_int(count - 1))
   largest = half(nominal.start.add(nominal.end).add(spread))
-  List.filled_by(count, i => largest.sub(step.mul(Fraction.from_int(i))))
+  sizes = List.filled_by(count, i => largest.sub(step.mul(Fraction.from_int(i))))
+  proof orders.centered_sizes_are_spaced(
+    sizes.map(size => size.value()),
+    nominal.value(),
+    step.value(),
+    largest.value(),
+    count,
+  )
+  sizes
 }
 
-fn shim_of(size: Fraction, tolerance: Fraction) -> Interval {
-  proved require tolerance.value().sign() >= 0
-  claim result.value().is_forward() by { prove scale.common([size.value(), tolerance.value()]) > 0 }
+fn with_tolerance(sizes: [Fraction], tolerance: Fraction) -> List<Interval> {
+  claim result.size == sizes.size
+  claim every i, size in sizes {
+    result[i].value() == ends.around(size.value(), tolerance.value())
+  }
 
-  Interval.around(size, tolerance)
+  sizes.map(size => Interval.around(size, tolerance))
+}
+
+proof fn spaced_shims_do(order: Order, sizes: [Fraction], shims: [Interval]) {
+  spec numbers = sizes.map(size => size.value())
+
+  require order.is_valid(), orders.are_spaced(numbers, order.nominal(), order.step())
+  require shims.size == sizes.size
+  require every i, size in sizes {
+    shims[i].value() == ends.around(size.value(), order.tolerance)
+  }
+
+  claim order.can_use(values(shims)) and every shim in shims { shim.value().is_forward() }
+
+  prove every i, number in numbers { values(shims)[i] == order.shim_of(number) } by {
+    unfold order.shim_of(number)
+  }
+
+  orders.spaced_sizes_do(order, numbers, values(shims))
 }
 
 fn twice(number: Fraction) -> Fraction { number.add(number) }
 
 fn half(number: Fraction) -> Fraction {
+  claim result.value().add(result.value()) == number.value() by {
+    scale.halves_add_up(number.value())
+  }
+
   number.div(Fraction.from_int(2)) else panic("two isn't zero")
 }
 
 fn round_up(number: Fraction) -> Integer {
+  claim number.value().is_at_most(rational.whole(result.value()))
+  claim not number.value().is_at_most(rational.whole(result.value() - 1))
+
+  proof rational.ratio_in_lowest_terms(number.numerator.value(), number.denominator.value())
   number.numerator.div_rounded(number.denominator, :ceiling) else panic("it's never zero")
 }
