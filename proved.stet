@@ -292,7 +292,6 @@ pub fn no_fewer_sizes_would_do(
 
   proof if order.is_valid() and order.can_use(values(others)) {
     orders.fewer_sizes_fail(order, values(others))
-    unfold orders.can_span(order.nominal(), order.step(), others.size)
   }
 
   chart = ShimChart.to_order(
@@ -325,7 +324,6 @@ pub fn the_sizes_needed_are_enough(
   _ = ShimChart.to_order(known, target, gauge_error, tolerance, max_sizes) catch failure {
     TooManySizes(e) = failure else return true
     needed = e.needed.to_int() else return true
-    proof unfold orders.can_span(order.nominal(), order.step(), needed)
     chart = ShimChart.to_order(known, target, gauge_error, tolerance, needed) catch again {
       proof if again is TooManySizes(more) {
         orders.more_sizes_span_too(order.nominal(), order.step(), needed, more.needed.value() - 1)

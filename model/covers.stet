@@ -51,16 +51,6 @@ pub spec fn ended_by(ranges: [Ends], number: Rational) -> Int {
   ranges.count(range => range.end.is_at_most(number))
 }
 
-proof fn more_end_later(ranges: [Ends], step: Ends) {
-  require step.is_forward()
-  claim ended_by(ranges, step.start) <= ended_by(ranges, step.end)
-  claim if any range in ranges { step.has(range.end) and not range.end.is_at_most(step.start) } {
-    ended_by(ranges, step.start) < ended_by(ranges, step.end)
-  }
-
-  if ranges.size > 0 { more_end_later(ranges[..ranges.size - 1], step) }
-}
-
 // Some range has to go on from the step's start, and it ends within the step.
 pub proof fn each_step_takes_a_range(ranges: [Ends], whole: Ends, step: Ends) {
   require covers(ranges, whole), stop_by(ranges, step)
@@ -69,12 +59,7 @@ pub proof fn each_step_takes_a_range(ranges: [Ends], whole: Ends, step: Ends) {
   claim ended_by(ranges, step.start) < ended_by(ranges, step.end)
 
   above = just_above(step.start, whole.end, ranges)
-  prove any range in ranges { range.has(above) } by {
-    prove whole.has(above)
-    unfold covers(ranges, whole)
-  }
-
-  more_end_later(ranges, step)
+  prove any range in ranges { range.has(above) }
 }
 
 // Whether the steps split the interval, none is wasted, and no range would have gone further.
@@ -100,8 +85,5 @@ pub proof fn longest_steps_are_fewest(steps: [Ends], ranges: [Ends], whole: Ends
 
   if steps.size > 1 {
     first_steps_take_ranges(steps, ranges, whole, steps.size - 1)
-  } else {
-    prove whole.has(whole.start)
-    unfold covers(ranges, whole)
   }
 }

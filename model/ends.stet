@@ -49,9 +49,6 @@ pub spec fn Ends.is_split_into(self, pieces: [Ends]) -> Bool {
 pub proof fn one_more_piece(start: Rational, pieces: [Ends], piece: Ends) {
   require lead(start, pieces, piece.start), piece.is_forward()
   claim lead(start, pieces + [piece], piece.end)
-
-  unfold lead(start, pieces, piece.start)
-  unfold lead(start, pieces + [piece], piece.end)
 }
 
 // If a number is past the piece before this one, and not past this one, it's the first to have it.
@@ -62,7 +59,6 @@ pub proof fn first_piece_with(whole: Ends, pieces: [Ends], number: Rational, at:
   claim at < pieces.size and pieces[at].has(number)
   claim every i in 0..at { not pieces[i].has(number) }
 
-  unfold lead(whole.start, pieces, whole.end)
   prove every i in 0..at { pieces[i].end.is_at_most(pieces[at - 1].end) } by {
     later_pieces_end_later(whole, pieces, i, at - 1)
   }
@@ -72,7 +68,6 @@ proof fn later_pieces_end_later(whole: Ends, pieces: [Ends], i: Int, j: Int) {
   require whole.is_split_into(pieces), 0 <= i <= j < pieces.size
   claim pieces[i].end.is_at_most(pieces[j].end)
 
-  unfold lead(whole.start, pieces, whole.end)
   if i < j { later_pieces_end_later(whole, pieces, i, j - 1) }
 }
 

@@ -67,10 +67,7 @@ pub spec fn can_span(nominal: Ends, step: Rational, count: Int) -> Bool {
 pub proof fn more_sizes_span_too(nominal: Ends, step: Rational, count: Int, more: Int) {
   claim if can_span(nominal, step, count) and count <= more { can_span(nominal, step, more) }
 
-  unfold can_span(nominal, step, count)
-  unfold can_span(nominal, step, more)
   rational.scaled_order(step, rational.whole(count - 1), rational.whole(more - 1))
-  unfold rational.whole(count - 1).is_at_most(rational.whole(more - 1))
 }
 
 // Whether `count` sizes will do. `fewer_sizes_fail` and `spaced_sizes_do` show that this is exact.
@@ -115,9 +112,6 @@ proof fn scaled_order(order: Order, factor: Int) {
   claim clears(factor, order.nominal().start) and clears(factor, order.nominal().end)
   claim scaled(order.nominal().start, factor) == bottom - scaled(job.known.start, factor) + t
   claim scaled(order.nominal().end, factor) == top - scaled(job.known.end, factor) - t
-
-  unfold order.step()
-  unfold order.nominal()
 }
 
 // Gives the ends of a shim's reach as whole numbers.
@@ -136,8 +130,6 @@ proof fn scaled_reach(order: Order, shim: Ends, factor: Int) {
   claim scaled(shim.end, factor) == scaled(shim.start, factor) + 2 * scaled(order.tolerance, factor)
   claim scaled(reach.start, factor) == if low <= lowest { lowest - e } else { low + e }
   claim scaled(reach.end, factor) == if highest <= high { highest + e } else { high - e }
-
-  unfold job.reach(shim)
 }
 
 // The highest reading that `count` shims can get to from the lowest, unless they get to the end.
@@ -180,8 +172,6 @@ proof fn marks_rise(order: Order, count: Int) {
   prove scaled(order.step(), factor) >= 0
   prove scaled(order.step(), factor) * (count - 1) >= 0
   (nominal, spread) = (order.nominal(), order.step().mul(rational.whole(count - 1)))
-  prove scaled(nominal.flip().width(), factor)
-    == scaled(nominal.start, factor) - scaled(nominal.end, factor)
   prove order.falls_short(count) == not nominal.flip().width().is_at_most(spread)
   prove if order.step().sign() == 0 { scaled(spread, factor) == 0 }
   unfold can_span(order.nominal(), order.step(), count)
@@ -200,7 +190,6 @@ proof fn a_shim_gains_one_step(order: Order, shim: Ends, count: Int) {
   scaled_reach(order, shim, factor)
   scaled_mark(order, count - 1, factor)
   scaled_mark(order, count, factor)
-  prove scaled(order.step(), factor) >= 0
   prove scaled(order.step(), factor) * (count - 1) >= 0
 }
 
@@ -251,14 +240,14 @@ pub proof fn fewer_sizes_fail(order: Order, stock: [Ends]) {
   no_step_leaves_one_size(order, order.shim_of(reading))
   prove every shim in stock { shim.is_forward() } by { no_step_leaves_one_size(order, shim) }
   shims.usable_shims_cover(job, stock)
+
+  // Some shim suits this reading, so there's at least one.
   prove any reach in reaches { reach.has(reading) } by { unfold covers(reaches, job.readings()) }
 
   if order.step().sign() < 0 {
     if reaches.find_where(reach => reach.has(reading)) is some(at) {
       no_step_leaves_one_size(order, stock[at])
     }
-
-    unfold can_span(order.nominal(), order.step(), count)
   } else {
     marks_rise(order, count)
     if order.falls_short(count) {
@@ -286,7 +275,6 @@ proof fn one_step_down(largest: Rational, step: Rational, at: Int) {
   claim size_at(largest, step, at) == size_at(largest, step, at - 1).add(step.neg())
 
   factor = scale.common([largest, step])
-  prove clears(factor, largest) and clears(factor, step)
   scale.scaled_multiple(step, at, factor)
   scale.scaled_multiple(step, at - 1, factor)
   scale.scaled_equality(
@@ -381,6 +369,4 @@ pub proof fn spaced_sizes_do(order: Order, sizes: [Rational], stock: [Ends]) {
     sizes_take_turns(order, sizes[sizes.size - 1], reading)
     some_size_suits(order, sizes, reading, sizes.size - 1)
   }
-
-  unfold order.job.can_use(stock)
 }

@@ -20,16 +20,12 @@ pub spec fn clears(scale: Int, number: Rational) -> Bool {
 proof fn scales_to(number: Rational, scale: Int, whole: Int) {
   require scale > 0, number.is_ratio(whole, scale)
   claim clears(scale, number) and scaled(number, scale) == whole
-
-  unfold scaled(number, scale)
-  unfold clears(scale, number)
 }
 
 proof fn multiples_clear(number: Rational, scale: Int, times: Int) {
   require clears(scale, number), times > 0
   claim clears(scale * times, number)
 
-  unfold clears(scale, number)
   scales_to(number, scale * times, scaled(number, scale) * times)
 }
 
@@ -53,7 +49,6 @@ proof fn is_its_ratio(a: Rational, scale: Int) {
   require clears(scale, a)
   claim scale > 0 and a == rational.ratio(scaled(a, scale), scale)
 
-  unfold clears(scale, a)
   rational.same_ratio(a, rational.ratio(scaled(a, scale), scale), scaled(a, scale), scale)
 }
 
@@ -66,7 +61,6 @@ pub proof fn scaled_sum(a: Rational, b: Rational, scale: Int) {
   if clears(scale, a) and clears(scale, b) {
     (x, y) = (scaled(a, scale), scaled(b, scale))
     is_its_ratio(a, scale)
-    is_its_ratio(b, scale)
     rational.arithmetic_of_ratios(x, scale, y, scale)
     rational.equal_ratios(x * scale + y * scale, scale * scale, x + y, scale)
     scales_to(a.add(b), scale, x + y)
@@ -79,10 +73,7 @@ pub proof fn scaled_negation(a: Rational, scale: Int) {
     clears(scale, a.neg()) and scaled(a.neg(), scale) == -scaled(a, scale)
   }
 
-  if clears(scale, a) {
-    unfold clears(scale, a)
-    scales_to(a.neg(), scale, -scaled(a, scale))
-  }
+  if clears(scale, a) { scales_to(a.neg(), scale, -scaled(a, scale)) }
 }
 
 pub proof fn scaled_comparison(a: Rational, b: Rational, scale: Int) {
@@ -94,7 +85,6 @@ pub proof fn scaled_comparison(a: Rational, b: Rational, scale: Int) {
   if clears(scale, a) and clears(scale, b) {
     is_its_ratio(a, scale)
     is_its_ratio(b, scale)
-    rational.order_of_ratios(scaled(a, scale), scale, scaled(b, scale), scale)
   }
 }
 
@@ -116,8 +106,6 @@ pub proof fn scaled_multiple(a: Rational, count: Int, scale: Int) {
 
   if clears(scale, a) {
     is_its_ratio(a, scale)
-    rational.ratio_in_lowest_terms(count, 1)
-    rational.arithmetic_of_ratios(scaled(a, scale), scale, count, 1)
     scales_to(a.mul(rational.whole(count)), scale, scaled(a, scale) * count)
   }
 }
@@ -136,6 +124,5 @@ pub proof fn halves_add_up(a: Rational) {
 
   factor = common([half])
   rational.mul_cancels(a, rational.whole(2))
-  scaled_multiple(half, 2, factor)
   scaled_equality(half.add(half), half.mul(rational.whole(2)), factor)
 }

@@ -68,7 +68,8 @@ pub spec fn Job.reach(self, shim: Ends) -> Ends {
   }
 }
 
-// Returns a scale that clears the job's numbers, and three more.
+// Returns a scale that clears the job's numbers, and three more. A proof only has to mention it for
+// the lemmas in scale.stet to apply.
 pub spec fn Job.scale_with(self, range: Ends, number: Rational) -> Int {
   opaque
 
@@ -104,8 +105,6 @@ pub proof fn reach_by_extremes(job: Job, shim: Ends, reading: Rational) {
     == (job.readings().has(reading) and job.target.includes(job.stacks_at(reading).add(shim)))
 
   prove job.scale_with(shim, reading) > 0
-
-  unfold job.reach(shim)
 }
 
 pub proof fn reach_is_what_suits(job: Job, shim: Ends, reading: Rational) {

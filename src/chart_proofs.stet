@@ -22,8 +22,6 @@ proof fn ShimChart.shows_the_stock_will_do(self, stock: [Interval]) {
   } by {
     @has_a_shim_for(reading, stock)
   }
-
-  unfold @job().can_use(values(stock))
 }
 
 proof fn ShimChart.has_a_shim_for(self, reading: Rational, stock: [Interval]) {
@@ -48,7 +46,6 @@ proof fn ShimChart.takes_the_longest_steps(self, stock: [Interval]) {
       @rows.size <= others.size
     }
   } by {
-    prove every shim in values(others) { values(stock).has(shim) }
     shims.no_fewer_would_do(@job(), values(stock), @steps(), values(others))
   }
 

@@ -82,8 +82,6 @@ fn candidates_by_start(reaches: [Interval]) -> List<Choice> {
 
   // A proof can't follow a sort through comparisons of big numbers, so the order is checked.
   for at in 1..candidates.size {
-    invariant is_by_start(candidates[..min(at, candidates.size)])
-
     if is_below(candidates[at].readings.start, candidates[at - 1].readings.start) {
       panic("they were just sorted")
     }
@@ -109,6 +107,8 @@ fn find_gaps(readings: Interval, candidates: [Choice]) -> List<Interval> {
   for at, candidate in candidates {
     invariant reached.value() == highest(readings.value(), candidates[..at])
     invariant if gaps.is_empty() { are_linked(readings.value(), candidates[..at]) }
+
+    // A gap is only reported if some reading really has no shim.
     invariant if is_covered { gaps.is_empty() }
 
     reach = candidate.readings
@@ -158,9 +158,7 @@ fn choose(readings: Interval, candidates: [Choice]) -> List<Choice> {
   for at, candidate in candidates {
     invariant candidates.has(best) and best.range().has(start.value())
     invariant highest(all, candidates[..at]).is_at_most(best.range().end)
-    invariant every choice in chosen { choice.is_part_of(candidates) }
     invariant every choice in chosen { choice.is_longest_of(candidates) }
-    invariant every choice in chosen { not all.end.is_at_most(choice.range().start) }
     invariant chosen.is_empty() or not all.end.is_at_most(start.value())
     invariant ends.lead(all.start, ranges(chosen), start.value())
 

@@ -37,7 +37,6 @@ proof fn candidates_stand_for(candidates: [Choice], reaches: [Interval], reading
 
   unfold covers(values(reaches), readings)
   unfold covers(ranges(candidates), readings)
-  prove readings.has(readings.start)
 }
 
 // The highest reading that any of the candidates reaches, or else the lowest possible one.
@@ -108,6 +107,5 @@ proof fn adds_a_row(
   claim best.from(start).is_part_of(candidates)
   claim ends.lead(lowest, ranges(chosen + [best.from(start)]), best.range().end)
 
-  unfold best.from(start).is_part_of(candidates)
   ends.one_more_piece(lowest, ranges(chosen), best.from(start).range())
 }

@@ -69,9 +69,6 @@ fn count_sizes(nominal: Interval, step: Fraction) -> Integer fails NoSizesWillDo
   claim if succeeds {
     can_span(nominal.value(), step.value(), result.value())
       and not can_span(nominal.value(), step.value(), result.value() - 1)
-  } by {
-    unfold can_span(nominal.value(), step.value(), result.value())
-    unfold can_span(nominal.value(), step.value(), result.value() - 1)
   }
 
   // One size needs no gauge, so the step doesn't matter.
@@ -92,7 +89,6 @@ fn steps_across(distance: Fraction, step: Fraction) -> Integer {
   steps = round_up(exact)
   proof {
     rational.mul_cancels(distance.value(), step.value())
-    rational.mul_keeps_order(step.value(), exact.value(), rational.whole(steps.value()))
     rational.mul_keeps_order(step.value(), exact.value(), rational.whole(steps.value() - 1))
   }
 
@@ -160,6 +156,5 @@ fn round_up(number: Fraction) -> Integer {
   claim number.value().is_at_most(rational.whole(result.value()))
   claim not number.value().is_at_most(rational.whole(result.value() - 1))
 
-  proof rational.ratio_in_lowest_terms(number.numerator.value(), number.denominator.value())
   number.numerator.div_rounded(number.denominator, :ceiling) else panic("it's never zero")
 }
