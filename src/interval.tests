@@ -61,6 +61,16 @@ test "other text is refused" {
   expect Interval.parse(text) fails NotAnInterval { .. }
 }
 
+test "a comma in brackets always separates the ends" {
+  expect Interval.parse("[1,000]") == span(1, 0)
+  expect Interval.parse("[12,5]") == span(12, 5)
+}
+
+test "other notations from drawings aren't read" {
+  text = each("10 +0.1/-0.2", "−1", "10\u{a0}± 1")
+  expect Interval.parse(text) fails NotAnInterval { .. }
+}
+
 test "every short run of words is read as the interval that it spells, or else refused" {
   var intervals = Map<Text, Interval>()
   for a in [2, -3] {
