@@ -1,17 +1,29 @@
 # Notes
 
 ## Open questions
-None.
+1. **Is it right that the text for a drawing doesn't always round to the nearest number?** The
+   ticket asks for the nearest, but the supplier works to that text, and the nearest can break rule
+   5. Known `[3, 4]` and target `[10, 20]` allow a gain from 10/3 to 5. The nearest at 2 places is
+   3.33, and 3 × 3.33 misses the target. So rule 5 is kept, and the text says 3.34. It differs from
+   the nearest only where that would widen an allowance or shorten an adjustment, which is about
+   half of the ends that need rounding. All of the ticket's cases come out as written.
+2. **Is it right to refuse an allowance that has no number with the places asked for?** Any text for
+   3.31 to 3.34 at 1 place would allow a part that doesn't fit, so it fails with `NoNumberFits`. An
+   allowance of exactly 1/3 is refused at any number of places.
+3. **May a written adjustment ask for a little more than is needed?** It can't be both enough and
+   exact, and the ticket's case 3 writes 7/3 to 20/3 as 2 to 7. So I read the end of rule 5, for this
+   text, as no more than is needed with that many places.
 
 ## Rules that must always hold
-1. Nothing is ever rounded, and no number is too large.
+1. Nothing is ever rounded but the text for a drawing, and no number is too large.
 2. Any addition can be undone: every interval has an opposite, and the two add up to zero.
 3. If I put a solution back into my sum or product, I get exactly my target, and `==` says so.
 4. An answer is called an adjustment if its ends are reversed, and an allowance if they aren't, so
    equal ends are an allowance.
 5. If my known parts and my target run forward, a part within its allowance never takes my assembly
    out of tolerance, and an adjustment always has a setting that brings it in. An adjustment asks
-   for no more range than is needed.
+   for no more range than is needed. That goes for the text for a drawing too, where an adjustment
+   asks for no more than is needed with that many places.
 6. Division is refused if the divisor touches zero, whichever way it runs, and never otherwise.
    So is solving a product whose known factor touches zero, even if that has an answer.
 7. A meet is the largest interval inside both, and a join is the smallest that includes both.
@@ -19,6 +31,9 @@ None.
 9. A shim chart has a shim for every possible reading, and if I fit it, my assembly is within its
    target, however the gauge and the shim err within their limits.
 10. No fewer shims would do than a chart has, and I'm never told that none will do when some would.
+11. Each number in the text for a drawing has exactly the places that I asked for, and is less than
+    one unit in its last place from the exact end. So an end that already fits keeps its value.
+12. That text calls the answer an allowance or an adjustment just as the exact solution does.
 
 ## Other rules
 - A fraction prints as a decimal if that ends, and otherwise as a ratio, so 3/8 prints as `0.375`.
@@ -38,3 +53,5 @@ None.
 - If there's only one possible reading, a chart's one row starts and ends there, and so does the gap
   if no shim suits it.
 - A printed chart has no newline after its last row.
+- The text for a drawing goes by the solution alone, so it's rounded the same way if the known part
+  or the target was reversed.
