@@ -4,6 +4,7 @@ part of fraction
 
 import big { Integer, Nat }
 import system
+import ./fixed { Fixed, power_of_ten }
 
 pub data NotAFraction { text: Text }
 
@@ -37,8 +38,6 @@ fn read_digits(text: Str) -> Integer? {
   (try Nat.parse_decimal(text, system.no_limit)).to_integer()
 }
 
-fn power_of_ten(exponent: Size) -> Integer { Integer.from_int(10).pow(exponent) }
-
 // A fraction prints as a decimal if that ends, as 0.375 does, and otherwise as a ratio such as 1/3.
 Fraction is Shown {
   fn text(self) -> Text { @exact_decimal() else "{@numerator}/{@denominator}" }
@@ -48,12 +47,10 @@ fn Fraction.exact_decimal(self) -> Text? {
   // A decimal that ends needs a place for each 2 or each 5 in the denominator, whichever there are
   // more of, and that's fewer than its bits.
   places = @denominator.magnitude.bit_length()
-  scaled = divide(@numerator.abs().mul(power_of_ten(places)), @denominator)
+  scaled = divide(@numerator.mul(power_of_ten(places)), @denominator)
   if not scaled.remainder.is_zero() { return none }
 
-  sign = if @numerator.negative { "-" } else { "" }
-  digits = scaled.quotient.decimal().pad_start(places + 1, '0')
-  whole = digits.first_bytes(digits.size - places)
-  decimals = digits.last_bytes(places).trim_end_chars("0")
-  if decimals.is_empty() { "{sign}{whole}" } else { "{sign}{whole}.{decimals}" }
+  // There's at least one place, so the point keeps the whole part's zeros from being trimmed.
+  padded = "{Fixed { units: scaled.quotient, places }}"
+  padded.trim_end_chars("0").trim_suffix(".")
 }
