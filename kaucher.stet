@@ -14,6 +14,7 @@ import ./model/rational
 import ./src/assembly
 import ./src/chart
 import ./src/cover
+import ./src/drawing { Limits, Places }
 import ./src/fraction
 import ./src/interval
 import ./src/sizes
@@ -26,6 +27,10 @@ pub type NotAFraction = fraction.NotAFraction
 pub type Interval = interval.Interval
 pub type NotAnInterval = interval.NotAnInterval
 pub type TouchesZero = interval.TouchesZero
+
+// The ways that `Solution.for_drawing` fails.
+pub type BadPlaces = drawing.BadPlaces
+pub type NoNumberFits = drawing.NoNumberFits
 
 // Shim charts, and the ways that they fail.
 pub type ShimChart = chart.ShimChart
@@ -50,9 +55,29 @@ pub type Solution = allowance(Interval) | adjustment(Interval)
 Solution is Shown {
   fn text(self) -> Text {
     match self {
-      :allowance(range) => "may vary from {range.low()} to {range.high()}"
-      :adjustment(range) => "must be adjustable from {range.low()} to {range.high()}"
+      :allowance(range) | :adjustment(range) => @in_words(range.low(), range.high())
     }
+  }
+}
+
+fn Solution.in_words<Number: Shown>(self, low: Number, high: Number) -> Text {
+  match self {
+    :allowance(_) => "may vary from {low} to {high}"
+    :adjustment(_) => "must be adjustable from {low} to {high}"
+  }
+}
+
+// Returns the solution as text with 0 to 100 decimal places, such as "may vary from 9.60 to 10.06".
+// An allowance is rounded inward and an adjustment outward, so that the text is safe to work to.
+pub fn Solution.for_drawing(self, places: Int) -> Text fails BadPlaces | NoNumberFits {
+  Limits { low, high } = @limits(Places.of(places) else fail BadPlaces { places })
+  @in_words(low, high)
+}
+
+internal fn Solution.limits(self, places: Places) -> Limits fails NoNumberFits {
+  match self {
+    :allowance(range) => drawing.round_inward(range, places)
+    :adjustment(range) => drawing.round_outward(range, places)
   }
 }
 
