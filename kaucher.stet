@@ -15,6 +15,7 @@ import ./src/assembly
 import ./src/chart
 import ./src/cover
 import ./src/drawing { Limits, Places }
+import ./src/fixed
 import ./src/fraction
 import ./src/interval
 import ./src/sizes
@@ -70,11 +71,28 @@ fn Solution.in_words<Number: Shown>(self, low: Number, high: Number) -> Text {
 // Returns the solution as text with 0 to 100 decimal places, such as "may vary from 9.60 to 10.06".
 // An allowance is rounded inward and an adjustment outward, so that the text is safe to work to.
 pub fn Solution.for_drawing(self, places: Int) -> Text fails BadPlaces | NoNumberFits {
+  spec exact = @interval().value().forward()
+  claim (fails BadPlaces) == not (0 <= places <= 100)
+  claim if fails NoNumberFits(_) {
+    self is :allowance(_) and every units: Int { not exact.has(fixed.decimal(units, places)) }
+  }
+
   Limits { low, high } = @limits(Places.of(places) else fail BadPlaces { places })
   @in_words(low, high)
 }
 
 internal fn Solution.limits(self, places: Places) -> Limits fails NoNumberFits {
+  spec exact = @interval().value().forward()
+  claim if succeeds {
+    result.are_near(exact, places) and result.value().is_forward()
+  }
+
+  claim if succeeds and self is :allowance(_) { exact.includes(result.value()) }
+  claim if self is :adjustment(_) { succeeds and result.value().includes(exact) }
+  claim if fails {
+    every units: Int { not exact.has(fixed.decimal(units, places)) }
+  }
+
   match self {
     :allowance(range) => drawing.round_inward(range, places)
     :adjustment(range) => drawing.round_outward(range, places)

@@ -12,6 +12,8 @@ pub spec fn around(center: Rational, radius: Rational) -> Ends {
 
 pub spec fn Ends.flip(self) -> Ends { Ends { start: @end, end: @start } }
 
+pub spec fn Ends.forward(self) -> Ends { Ends { start: @start.min(@end), end: @start.max(@end) } }
+
 pub spec fn Ends.add(self, other: Ends) -> Ends {
   Ends { start: @start.add(other.start), end: @end.add(other.end) }
 }
