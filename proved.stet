@@ -1,12 +1,16 @@
 // The package's laws that take more than one call to state. Users can't import this file.
 // Most are functions that make the real calls, and are proved to return true whenever they return.
 
-import ./kaucher { Fit, Fraction, Interval, ShimChart, TooManySizes, solve_product, solve_sum }
-import ./model/ends
+import ./kaucher {
+  Fit, Fraction, Interval, ShimChart, Solution, TooManySizes, solve_product, solve_sum,
+}
+import ./model/ends { Ends }
 import ./model/orders { Order }
 import ./model/rational { Rational }
 import ./model/shims
 import ./src/assembly { job_of }
+import ./src/drawing { Places }
+import ./src/fixed { decimal }
 import ./src/interval { values }
 
 // A meet is the largest interval inside both, and a join is the smallest that includes both.
@@ -249,6 +253,91 @@ pub fn product_adjustment_is_needed(
   )
   settings = Interval(for_smallest, for_largest)
   for_smallest != for_largest and settings.touches(range.start) and settings.touches(range.end)
+}
+
+// A part that's made to the limits on a drawing never takes a sum out of tolerance.
+pub proof fn written_sum_allowance_is_safe(
+  known: Interval,
+  target: Interval,
+  places: Places,
+  measured: Rational,
+  part: Rational,
+) {
+  require known.value().has(measured)
+
+  spec solution = solve_sum(known, target)
+  claim if solution is :allowance(_) and solution.limits(places) returns written {
+    if written.value().has(part) { target.value().has(measured.add(part)) }
+  }
+
+  range = solution.interval().value()
+  ends.sums_keep_inclusion(known.value(), ends.point(measured), range, ends.point(part))
+}
+
+// Nor does it take a product out of tolerance.
+pub proof fn written_product_allowance_is_safe(
+  known: Interval,
+  target: Interval,
+  places: Places,
+  measured: Rational,
+  factor: Rational,
+) {
+  require known.value().has(measured)
+  claim if solve_product(known, target) returns solution and solution is :allowance(_) {
+    if solution.limits(places) returns written and written.value().has(factor) {
+      target.value().has(measured.mul(factor))
+    }
+  } by {
+    if solve_product(known, target) returns solution {
+      range = solution.interval().value()
+      ends.products_keep_inclusion(known.value(), ends.point(measured), range, ends.point(factor))
+      ends.product_of_points(measured, factor)
+    }
+  }
+}
+
+// A drawing leaves out none of an adjustment's settings, so it's enough whenever they are.
+pub proof fn written_adjustment_has_every_setting(
+  range: Interval,
+  places: Places,
+  setting: Fraction,
+) {
+  require range.touches(setting)
+  claim if Solution.adjustment(range).limits(places) returns written {
+    written.value().has(setting.value())
+  }
+}
+
+// Of all limits with that many places, none within an allowance are wider than the drawing's, and
+// none that span an adjustment are narrower. An end that already fits keeps its value.
+pub proof fn written_limits_are_the_closest(
+  solution: Solution,
+  places: Places,
+  low_units: Int,
+  high_units: Int,
+) {
+  spec exact = solution.interval().value().forward()
+  spec other = Ends { start: decimal(low_units, places), end: decimal(high_units, places) }
+  claim if solution.limits(places) returns written {
+    (if solution is :allowance(_) and exact.includes(other) { written.value().includes(other) })
+      and (if solution is :adjustment(_) and other.includes(exact) {
+        other.includes(written.value())
+      })
+      and (if exact.start == other.start { written.low.value() == exact.start })
+      and (if exact.end == other.end { written.high.value() == exact.end })
+  } by {
+    if solution.limits(places) returns written {
+      (low, high) = (written.low.units.value(), written.high.units.value())
+      fixed.decimals_keep_order(low, low_units, places)
+      fixed.decimals_keep_order(low_units, low, places)
+      fixed.decimals_keep_order(low_units, low - 1, places)
+      fixed.decimals_keep_order(low + 1, low_units, places)
+      fixed.decimals_keep_order(high, high_units, places)
+      fixed.decimals_keep_order(high_units, high, places)
+      fixed.decimals_keep_order(high_units, high - 1, places)
+      fixed.decimals_keep_order(high + 1, high_units, places)
+    }
+  }
 }
 
 // However the gauge and the shim err within their limits, a chart has a shim for the reading, and
