@@ -30,6 +30,7 @@ fn main() {
 
   gain = solve_product(Interval.parse("[2, 3]"), Interval.parse("[6, 10]"))
   Console.print("{gain}")  // may vary from 3 to 10/3
+  Console.print(gain.for_drawing(2))  // may vary from 3.00 to 3.33
 }
 ```
 
@@ -44,6 +45,24 @@ demo/main.stet is a longer example, which also finds the setting for a measured 
 | `:adjustment(range)` | reversed | No one value always works. The part has to be set after the rest is measured, and its settings have to span the range. |
 
 If one of the known parts is itself adjustable, the answer counts on that part being set to suit the others. An adjustment is continuous, so use a shim chart to turn a sum's into parts that you can order. Each interval in a formula varies by itself, even if it's the same one twice.
+
+### An answer for a drawing
+`solution.for_drawing(places)` gives the same words with 0 to 100 decimal places. It shows all of the places, and never puts a minus sign on zero. Only this text is rounded, and the solution stays exact.
+
+A supplier works to the text, so **an allowance is rounded inward, and an adjustment outward.** Each end takes the nearest number, unless that would allow a part that doesn't fit or leave out a setting that's needed. Then it takes the neighbor on the other side.
+
+| The solution | To 2 places |
+|-|-|
+| may vary from 950/99 to 3150/313 | may vary from 9.60 to 10.06 |
+| may vary from 10/3 to 20/3 | may vary from 3.34 to 6.66 |
+| must be adjustable from 10/3 to 20/3 | must be adjustable from 3.33 to 6.67 |
+
+Both failures print in plain words.
+
+| Failure | What it holds | When |
+|-|-|-|
+| `BadPlaces` | `places` | That isn't from 0 to 100. |
+| `NoNumberFits` | `allowance` and `places` | No number with that many places is within the allowance, as with 3.31 to 3.34 at 1 place. More places may help, but none will for exactly 1/3. |
 
 ### Shim charts
 Real shims come in steps, each has its own tolerance, and the gauge that measures the stack errs too. A chart tells the assembler which shim to fit for each reading. Charts are for sums only.
@@ -123,6 +142,12 @@ These hold for numbers of every size, in every call that returns. The claims are
 - Inclusion is an order that flipping turns around. A meet is the largest interval inside both, and a join is the smallest around both.
 - Only text that starts with a bracket can be read as a reversed interval, so `10 ± -0.1` can't become an adjustment.
 
+For the two numbers that `for_drawing` works out (writing them as text is only tested):
+- Each has the places that you asked for, and is less than one unit in its last place from the exact end. An end that already fits keeps its value, and the first number is never above the second.
+- An allowance's are the widest with that many places that stay within it. So if the known part runs forward, any part between them meets the target, whatever value the known part has.
+- An adjustment's are the narrowest with that many places that take in all of its settings.
+- It fails with `BadPlaces` exactly if the places aren't from 0 to 100. Otherwise it fails just for an allowance that has no number with that many places.
+
 For shim charts, where model/shims.stet defines what "suits" means:
 - A chart's rows run from the lowest possible reading to the highest, each starting where the last ended. `fit` refuses just the readings outside them, and otherwise gives the shim of the first row that has the reading.
 - If you fit that shim, the assembly is within the `totals`, and those are within the target, however the gauge and the shim err within their limits. Both ends of the totals can really happen.
@@ -138,6 +163,7 @@ The proofs rely on the claims of Stet's `big` for arithmetic on whole numbers. I
 **Only tested:**
 - The rest of reading and printing: which text is accepted, the value that it's read as, and that printed text reads back the same. Reading is tried on every short text made of a few digits and marks.
 - The words that a solution or a failure prints as, and the divisor or text that a failure names.
+- That a drawing's text spells its two numbers, lower first and with all their places, and has the solution's own words. The text is read back for generated solutions, at 0 to 100 places.
 - That calls don't panic. They're tried on generated fractions, and on some with thousands of digits.
 - That sums and products of thousands of parts don't stall.
 - Which of several equally short charts you get, including ties and the spacing and centering of sizes. Also the list of gaps, the other numbers in a chart's failures, and how charts and those failures print.

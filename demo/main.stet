@@ -53,6 +53,7 @@ fn choose_a_gain(signal: Interval, output: Interval) {
   }
 
   Console.print("From {signal} V to {output} V, the gain {gain}.")
+  Console.print("  On a drawing, to 2 places, it {gain.for_drawing(2)}.")
 }
 
 fn main() {
@@ -60,7 +61,7 @@ fn main() {
   Console.print("")
   chart_shims()
   Console.print("")
-  for signal in ["[0.3, 0.3125]", "0.3 ± 0.06", "[0, 0.3]"] {
+  for signal in ["[0.3, 0.3125]", "[0.297, 0.313]", "0.3 ± 0.06", "[0, 0.3]"] {
     choose_a_gain(Interval.parse(signal), Interval.parse("3 ± 0.15"))
   }
 }

@@ -22,7 +22,11 @@ test "the demo sizes a spacer, its shims and a gain" {
       If the middle size runs out, no shim suits the readings from 47.845 to 47.915.
 
     From [0.3, 0.3125] V to [2.85, 3.15] V, the gain may vary from 9.5 to 10.08.
+      On a drawing, to 2 places, it may vary from 9.50 to 10.08.
+    From [0.297, 0.313] V to [2.85, 3.15] V, the gain may vary from 950/99 to 3150/313.
+      On a drawing, to 2 places, it may vary from 9.60 to 10.06.
     From [0.24, 0.36] V to [2.85, 3.15] V, the gain must be adjustable from 8.75 to 11.875.
+      On a drawing, to 2 places, it must be adjustable from 8.75 to 11.88.
     From [0, 0.3] V to [2.85, 3.15] V: can't divide by "[0, 0.3]", which touches zero.
 
     """
