@@ -86,8 +86,12 @@ fn round(number: Fraction, places: Places, direction: Round) -> Fixed {
   proof {
     (top, bottom) = (number.numerator.value(), number.denominator.value())
     scale = big.power(10, places)
+
+    // The number is between this decimal's two neighbors.
     rational.order_of_ratios(top, bottom, units.value() - 1, scale)
     rational.order_of_ratios(units.value() + 1, scale, top, bottom)
+
+    // The direction says which side of the decimal it's on: below for one, and above for the other.
     rational.order_of_ratios(top, bottom, units.value(), scale)
     rational.order_of_ratios(units.value(), scale, top, bottom)
   }
