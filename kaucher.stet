@@ -77,6 +77,10 @@ pub fn Solution.for_drawing(self, places: Int) -> Text fails BadPlaces | NoNumbe
     self is :allowance(_) and every units: Int { not exact.has(fixed.decimal(units, places)) }
   }
 
+  claim if succeeds {
+    @limits(places) returns written and result == @in_words(written.low, written.high)
+  }
+
   Limits { low, high } = @limits(Places.of(places) else fail BadPlaces { places })
   @in_words(low, high)
 }
