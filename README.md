@@ -125,7 +125,9 @@ Each failure prints in plain words, and you can catch one kind by its type, as i
 A `Fraction` comes from `parse` (`12`, `-0.05` or `3/8`), `from_int`, `from_ratio` or `from_big_ratio`. It has `add`, `sub`, `mul`, `div`, `neg`, `inverse`, `sign`, `is_at_most`, `min`, `max`, a `numerator` and a `denominator`. Fractions and intervals can be compared with `==`, and print as text that `parse` reads back.
 
 ## What's proved
-These hold for numbers of every size, in every call that returns. The claims are beside the code and in proved.stet, and model/ defines the mathematics that they're stated in.
+These hold for numbers of every size. They're about the numbers that a call is given and returns. That text is read and printed as the right numbers is only tested. It isn't proved that a call returns: it might panic, or run out of memory. The claims are beside the code and in proved.stet, and model/ defines the mathematics that they're stated in.
+
+For fractions, intervals and solutions:
 - Arithmetic and comparison of fractions are exact.
 - Every fraction is in lowest terms, so two fractions, or two intervals, are `==` exactly if their values are the same.
 - `Interval.sum` adds up the starts and the ends of all its parts, however many there are. If each part runs forward and measures within its own tolerance, the stack measures within their sum.
@@ -134,27 +136,27 @@ These hold for numbers of every size, in every call that returns. The claims are
 - Every interval and its opposite add up to zero, so any addition can be undone.
 - Putting a solution back into its sum or product gives an interval that's `==` to the target, and putting in any other interval doesn't.
 - An answer is an adjustment if its ends are reversed, and otherwise an allowance.
-- A last part keeps the sum or product within its target exactly if the solution includes that part.
-- If the known part and the target run forward, then whatever value the known part has, every value of an allowance meets the target, and so does some setting of an adjustment.
-- In that case, an adjustment also asks for no more range than is needed. Take any setting that suits the smallest known part, and any that suits the largest: they differ, and all of the adjustment lies between them.
+- A last part keeps the sum or product within its target exactly if the solution's interval `includes` that part. An allowance includes any fixed part within its range. An adjustment includes no fixed part, but only an adjustable one whose settings span its range.
+- If the known part and the target run forward, then for any value of the known part between its ends, every value of an allowance meets the target, and so does some setting of an adjustment. If a stack has an adjustable part, you have to set it to bring the stack between the ends of its sum.
+- If both run forward, an adjustment also asks for no more range than is needed. Take any setting that suits the smallest known part, and any that suits the largest: they differ, and all of the adjustment lies between them.
 - `div`, `inverse` and `solve_product` fail if the divisor touches zero, and never otherwise.
 - `mul` agrees with Lakeyev's formula for Kaucher's product.
-- Inclusion is an order that flipping turns around. A meet is the largest interval inside both, and a join is the smallest around both.
+- `includes` is an order, and flipping both intervals swaps which includes the other. A meet is the largest interval inside both, and a join is the smallest around both.
 - Only text that starts with a bracket can be read as a reversed interval, so `10 ± -0.1` can't become an adjustment.
 
-For the two numbers that `for_drawing` works out (writing them as text is only tested):
+For the two limits that `for_drawing` works out:
 - Each has the places that you asked for, and is less than one unit in its last place from the exact end. An end that already fits keeps its value, and the first number is never above the second.
-- An allowance's are the widest with that many places that stay within it. So if the known part runs forward, any part between them meets the target, whatever value the known part has.
-- An adjustment's are the narrowest with that many places that take in all of its settings.
+- For an allowance, they're the widest limits with that many places that stay within it. So a part between them meets the target whenever the exact allowance promises that.
+- For an adjustment, they're the narrowest limits with that many places that take in all of its settings.
 - It fails with `BadPlaces` exactly if the places aren't from 0 to 100. Otherwise it fails just for an allowance that has no number with that many places.
 
-For shim charts, where model/shims.stet defines what "suits" means:
+For shim charts, with "suits" as it's defined above and in model/shims.stet:
 - A chart's rows run from the lowest possible reading to the highest, each starting where the last ended. `fit` refuses just the readings outside them, and otherwise gives the shim of the first row that has the reading.
 - If you fit that shim, the assembly is within the `totals`, and those are within the target, however the gauge and the shim err within their limits. Both ends of the totals can really happen.
 - `from_stock` and `to_order` fail with `BadInput` exactly if an interval is reversed, or the error or the tolerance is negative.
 - Otherwise, `from_stock` gives a chart exactly if every possible reading has a shim in the stock that suits it. The chart's shims are from the stock, and no fewer of them would do.
 - `to_order`'s shims have your tolerance, there are no more than you accept, and no fewer of that tolerance would do, whatever their sizes. It never says that no number would do if some would.
-- If it says how many sizes are needed, that's more than you accept, and no fewer would do. Accepting that many, if it fits in an Int, gives a chart with that many rows.
+- If it fails with `TooManySizes`, then `needed` is more than `max_sizes`, and no fewer would do. Calling it again with that many gives a chart with that many rows, but only if they fit in memory. A million rows take about 1 GB, and running out ends your program.
 
 Making a chart uses Stet's sort, whose order isn't proved here, but is checked on every call.
 
