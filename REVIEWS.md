@@ -20,3 +20,25 @@ README.md or NOTES.md names each of these, so none is counted as a bug.
 
 ### What README.md calls proved
 Each statement has claims that cover it. Three could mislead, and are reworded: that accepting the sizes needed "gives a chart" (see 3), that a solution "includes" a part (an adjustment includes none of its own settings), and what's promised for a known part that runs forward (see 2).
+
+## 2027-01-08, second review, at b5acd61
+**No bug found.** This one looked where the first didn't, again through programs that add the package.
+
+### What was tried
+- 73,000 cases against a Python model, each run in an optimized build, a development build and JavaScript. Every answer agreed. They were:
+  - fractions built to be hard to reduce or divide, and ones that print with up to 138 places;
+  - chains of up to 200 mixed operations, with the result printed and read back;
+  - drawings built from a known answer, on and a hair from a rounding step, at 0 to 100 places;
+  - stocks, gaps and fits, scaled and shifted by long fractions;
+  - 40,000 good texts with one to three typing slips.
+- Every kind of failure, printed both caught and uncaught, with the smallest and largest Int as limits. Each is in plain words. Stet's log cuts an uncaught list of gaps at about 1,000 characters, but a caught one is whole.
+- What a caller can do with the types. Equal fractions are one key in a Set. Using `<` on fractions or sorting them doesn't compile, so it can't give a wrong order, and nor does editing a fraction's terms or a chart's rows.
+- A caller's `stet release`, with a claim of its own that rests on `solve_sum`. It passes, and prints what the development build does. 200 tasks that share a chart get the same fits as one.
+- Times. A stock of 100,000 takes at most 0.6 s in awkward orders, including 100,000 fits. One of 1,000 with 1,000-digit ends takes 0.3 s. The slow cases are 2 and 3 below.
+
+### For the owner to decide
+The first review's four points still stand. None of these new ones is counted as a bug.
+1. **`to_order` can ask for a shim of no thickness, when as few real ones would do.** Known `[10, 10.16]`, target `10.15 ± 0.05`, gauge error 0.005 and shim tolerance 0.01 give three sizes, and the last row is `10.115 to 10.165: use [-0.01, 0.01]`. Yet `from_stock` charts the same job with 0.16, 0.09 and 0.02, each ± 0.01. The shim ticket asked for centered sizes and allowed negative shims, and README.md says both. But a user could conclude that the job can't be shimmed.
+2. **One very long number can hold a caller for minutes.** Reading a decimal of 1, 2 or 4 million random places takes 6, 23 or 91 s. NOTES.md allows any number of digits, and no engineer has such a number. But a server that passes a stranger's text to `parse` has to limit its length, and README.md doesn't say so.
+3. **A long product is much slower if its factors span zero.** Multiplying by `[-0.99123, 1.00457]` 10,000 times takes 9 s, and by `[0.99123, 1.00457]` 0.4 s. NOTES.md says that multiplying by a short part takes time in proportion to the total's digits, which doesn't hold here. 1,000 such factors take 0.04 s, so a real job won't notice.
+4. **A caller can build a `Solution` with the wrong name.** `Solution.allowance` of the reversed `[0.5, 0.4]` prints `may vary from 0.4 to 0.5`, as does its drawing, though those ends mean an adjustment. The solvers never return one. It could hurt a caller who saves a solution's interval and wraps it again, since no public call names an interval by its direction, short of `solve_sum` with a known part of zero.
