@@ -64,6 +64,11 @@ fn is_same(a: Interval, b: Interval) -> Bool {
   a == b
 }
 
+// Wherever a solution came from, it's called an adjustment exactly if its ends are reversed.
+pub proof fn every_solution_is_named_rightly(solution: Solution) {
+  claim (solution is :adjustment(_)) == not solution.interval().value().is_forward()
+}
+
 // A solution that's put back is `==` to the target, and no other interval's sum is.
 pub fn only_the_solution_gives_the_sum(known: Interval, target: Interval, other: Interval) -> Bool {
   claim result by {
