@@ -1,18 +1,7 @@
 # Notes
 
 ## Open questions
-1. **Is it right that the text for a drawing doesn't always round to the nearest number?** The
-   ticket asks for the nearest, but the supplier works to that text, and the nearest can break rule
-   5. Known `[3, 4]` and target `[10, 20]` allow a gain from 10/3 to 5. The nearest at 2 places is
-   3.33, and 3 × 3.33 misses the target. So rule 5 is kept, and the text says 3.34. It differs from
-   the nearest only where that would widen an allowance or shorten an adjustment, which is about
-   half of the ends that need rounding. All of the ticket's cases come out as written.
-2. **Is it right to refuse an allowance that has no number with the places asked for?** Any text for
-   3.31 to 3.34 at 1 place would allow a part that doesn't fit, so it fails with `NoNumberFits`. An
-   allowance of exactly 1/3 is refused at any number of places.
-3. **May a written adjustment ask for a little more than is needed?** It can't be both enough and
-   exact, and the ticket's case 3 writes 7/3 to 20/3 as 2 to 7. So I read the end of rule 5, for this
-   text, as no more than is needed with that many places.
+None.
 
 ## Rules that must always hold
 1. Nothing is ever rounded but the text for a drawing, and no number is too large.
