@@ -1,14 +1,18 @@
 # Notes
 
 ## Open questions
-None.
+1. **Is it acceptable that one arm can't bind both kinds' ranges?** Callers that match on the two
+   kinds have to keep working, and do, except for `:allowance(range) | :adjustment(range) => …`. That
+   doesn't compile, since rule 4 gives the two ranges different types. It takes an arm for each, or
+   `solution.interval()`. The only other way that I found, a `where` on the whole solution, lets a
+   `var` hold a misnamed one and stops the pattern `Solution.allowance(range)` from compiling.
 
 ## Rules that must always hold
 1. Nothing is ever rounded but the text for a drawing, and no number is too large.
 2. Any addition can be undone: every interval has an opposite, and the two add up to zero.
 3. If I put a solution back into my sum or product, I get exactly my target, and `==` says so.
-4. An answer is called an adjustment if its ends are reversed, and an allowance if they aren't, so
-   equal ends are an allowance.
+4. However I come by a solution, it's called an adjustment if its ends are reversed, and an allowance
+   if they aren't, so equal ends are an allowance.
 5. If my known parts and my target run forward, a part within its allowance never takes my assembly
    out of tolerance, and an adjustment always has a setting that brings it in. An adjustment asks
    for no more range than is needed. That goes for the text for a drawing too, where an adjustment

@@ -135,7 +135,7 @@ For fractions, intervals and solutions:
 - `from_ints`, `point`, `around`, `low`, `high`, `flip`, `forward` and `touches` do what the table above says.
 - Every interval and its opposite add up to zero, so any addition can be undone.
 - Putting a solution back into its sum or product gives an interval that's `==` to the target, and putting in any other interval doesn't.
-- An answer is an adjustment if its ends are reversed, and otherwise an allowance.
+- Every solution is an adjustment if its ends are reversed, and otherwise an allowance. The solvers are proved to name theirs so. One that you build or edit yourself is checked as you do it.
 - A last part keeps the sum or product within its target exactly if the solution's interval `includes` that part. An allowance includes any fixed part within its range. An adjustment includes no fixed part, but only an adjustable one whose settings span its range.
 - If the known part and the target run forward, then for any value of the known part between its ends, every value of an allowance meets the target, and so does some setting of an adjustment. If a stack has an adjustable part, you have to set it to bring the stack between the ends of its sum.
 - If both run forward, an adjustment also asks for no more range than is needed. Take any setting that suits the smallest known part, and any that suits the largest: they differ, and all of the adjustment lies between them.

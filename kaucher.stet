@@ -47,17 +47,22 @@ pub type OutsideChart = chart.OutsideChart
 pub type Rational = rational.Rational
 pub type Ends = ends.Ends
 
+// What each kind of solution holds. Either can be used as an Interval. Giving one an interval that
+// runs the other way panics, and `of` returns none for it. A `where` on Solution itself wouldn't
+// do, since a `var` drops that.
+pub type ForwardInterval = Interval where not it.is_reversed()
+pub type ReversedInterval = Interval where it.is_reversed()
+
 // What the unknown part has to be. If the known part and the target both run forward:
 // - With an allowance, the part may have any value between the ends, whatever the known part is.
 // - With an adjustment, no one value suits every known part. The part has to be set once the known
 //   one is measured, and its settings have to reach from one end to the other.
-pub type Solution = allowance(Interval) | adjustment(Interval)
+pub type Solution = allowance(ForwardInterval) | adjustment(ReversedInterval)
 
 Solution is Shown {
   fn text(self) -> Text {
-    match self {
-      :allowance(range) | :adjustment(range) => @in_words(range.low(), range.high())
-    }
+    range = @interval()
+    @in_words(range.low(), range.high())
   }
 }
 
@@ -106,7 +111,8 @@ internal fn Solution.limits(self, places: Places) -> Limits fails NoNumberFits {
 // Returns the interval to put back into the equation. An adjustment's is reversed.
 pub fn Solution.interval(self) -> Interval {
   match self {
-    :allowance(range) | :adjustment(range) => range
+    :allowance(range) => range
+    :adjustment(range) => range
   }
 }
 

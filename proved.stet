@@ -2,7 +2,8 @@
 // Most are functions that make the real calls, and are proved to return true whenever they return.
 
 import ./kaucher {
-  Fit, Fraction, Interval, ShimChart, Solution, TooManySizes, solve_product, solve_sum,
+  Fit, Fraction, Interval, ReversedInterval, ShimChart, Solution, TooManySizes, solve_product,
+  solve_sum,
 }
 import ./model/ends { Ends }
 import ./model/orders { Order }
@@ -303,7 +304,7 @@ pub proof fn written_product_allowance_is_safe(
 
 // A drawing leaves out none of an adjustment's settings, so it's enough whenever they are.
 pub proof fn written_adjustment_has_every_setting(
-  range: Interval,
+  range: ReversedInterval,
   places: Places,
   setting: Fraction,
 ) {

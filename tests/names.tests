@@ -1,6 +1,6 @@
 // Whether a solution is called an allowance or an adjustment, as a user of the package sees it.
 
-import kaucher { Interval, Solution }
+import kaucher { Interval, Solution, solve_sum }
 import sim
 import tasks
 
@@ -28,4 +28,33 @@ test "a saved interval can be wrapped only in the name that its ends have" {
   expect wrapped(:adjustment, reversed) == "must be adjustable from 19.8 to 20.2"
   expect wrapped(:allowance, forward) == "may vary from 19.8 to 20.2"
   expect wrapped(:allowance, point) == "may vary from 20 to 20"
+}
+
+test "a solution in a variable can't be given the wrong name, or have its ends swapped" {
+  sim.allow_panics(2)
+  (known, target) = (Interval.parse("30 ± 0.3"), Interval.parse("50 ± 0.1"))
+
+  expect tasks.isolated(() => {
+    var solution = solve_sum(known, target)
+    solution = :allowance(solution.interval())
+    solution is :allowance(_)
+  }) fails tasks.StopReport { .. }
+
+  expect tasks.isolated(() => {
+    var solution = solve_sum(known, target)
+    if edit solution is :adjustment(range) { (range.start, range.end) = (range.end, range.start) }
+    solution is :adjustment(_)
+  }) fails tasks.StopReport { .. }
+}
+
+test "matching on either kind gives a range that serves as any interval does" {
+  (known, target) = (Interval.parse("30 ± 0.3"), Interval.parse(each("50 ± 0.5", "50 ± 0.1")))
+  var found = match solve_sum(known, target) {
+    :allowance(range) => range
+    Solution.adjustment(range) => range
+  }
+
+  expect known.add(found) == target
+  found = found.flip()
+  expect known.add(found) != target
 }
