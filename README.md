@@ -46,6 +46,25 @@ demo/main.stet is a longer example, which also finds the setting for a measured 
 
 If one of the known parts is itself adjustable, the answer counts on that part being set to suit the others. An adjustment is continuous, so use a shim chart to turn a sum's into parts that you can order. Each interval in a formula varies by itself, even if it's the same one twice.
 
+### A saved answer
+`Solution.from_interval(range)` turns any interval into the solution that its direction names.
+
+```stet
+import local/kaucher { Interval, Solution }
+
+fn main() {
+  shim = Solution.from_interval(Interval.parse("[20.2, 19.8]"))
+  Console.print("{shim}")  // must be adjustable from 19.8 to 20.2
+
+  spacer = Solution.from_interval(Interval.parse("[19.8, 20.2]"))
+  Console.print("{spacer}")  // may vary from 19.8 to 20.2
+}
+```
+
+A solution's name can't disagree with its ends. An `:allowance` holds a `ForwardInterval` and an `:adjustment` a `ReversedInterval`, and either can be used as an `Interval`. **Wrapping an interval in the wrong name panics.** To ask first, use `ForwardInterval.of(range)` or `ReversedInterval.of(range)`, which return none if it runs the other way.
+
+To get the range of either kind, call `solution.interval()`. One arm of a `match` can't bind both, since their types differ.
+
 ### An answer for a drawing
 `solution.for_drawing(places)` gives the same words with 0 to 100 decimal places. It shows all of the places, and never puts a minus sign on zero. Only this text is rounded, and the solution stays exact.
 
@@ -135,7 +154,7 @@ For fractions, intervals and solutions:
 - `from_ints`, `point`, `around`, `low`, `high`, `flip`, `forward` and `touches` do what the table above says.
 - Every interval and its opposite add up to zero, so any addition can be undone.
 - Putting a solution back into its sum or product gives an interval that's `==` to the target, and putting in any other interval doesn't.
-- Every solution is an adjustment if its ends are reversed, and otherwise an allowance. The solvers are proved to name theirs so. One that you build or edit yourself is checked as you do it.
+- Every solution is an adjustment if its ends are reversed, and otherwise an allowance. The solvers and `from_interval` are proved to name theirs so, and `from_interval` keeps the interval that it's given. One that you wrap or edit yourself is checked as you do it.
 - A last part keeps the sum or product within its target exactly if the solution's interval `includes` that part. An allowance includes any fixed part within its range. An adjustment includes no fixed part, but only an adjustable one whose settings span its range.
 - If the known part and the target run forward, then for any value of the known part between its ends, every value of an allowance meets the target, and so does some setting of an adjustment. If a stack has an adjustable part, you have to set it to bring the stack between the ends of its sum.
 - If both run forward, an adjustment also asks for no more range than is needed. Take any setting that suits the smallest known part, and any that suits the largest: they differ, and all of the adjustment lies between them.

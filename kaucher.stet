@@ -59,6 +59,13 @@ pub type ReversedInterval = Interval where it.is_reversed()
 //   one is measured, and its settings have to reach from one end to the other.
 pub type Solution = allowance(ForwardInterval) | adjustment(ReversedInterval)
 
+// Returns the solution that an interval's direction names, which undoes `interval()`.
+pub fn Solution.from_interval(range: Interval) -> Solution {
+  claim result.interval() == range
+
+  if range.is_reversed() { :adjustment(range) } else { :allowance(range) }
+}
+
 Solution is Shown {
   fn text(self) -> Text {
     range = @interval()
@@ -124,10 +131,6 @@ pub spec fn Solution.is_named_rightly(self) -> Bool {
   }
 }
 
-fn name_by_direction(unknown: Interval) -> Solution {
-  if unknown.is_reversed() { :adjustment(unknown) } else { :allowance(unknown) }
-}
-
 // Solves known + x = target. There's always exactly one answer.
 pub fn solve_sum(known: Interval, target: Interval) -> Solution {
   claim result.is_named_rightly()
@@ -136,7 +139,7 @@ pub fn solve_sum(known: Interval, target: Interval) -> Solution {
     rational.add_cancels(target.end.value(), known.end.value())
   }
 
-  name_by_direction(target.add(known.opposite()))
+  Solution.from_interval(target.add(known.opposite()))
 }
 
 // Solves known × x = target. It fails if `known` touches zero, since there may then be many answers
@@ -150,5 +153,5 @@ pub fn solve_product(known: Interval, target: Interval) -> Solution fails Touche
     ends.mul_cancels(target.value(), known.value())
   }
 
-  name_by_direction(target.mul(known.inverse()))
+  Solution.from_interval(target.mul(known.inverse()))
 }

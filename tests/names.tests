@@ -1,8 +1,27 @@
 // Whether a solution is called an allowance or an adjustment, as a user of the package sees it.
 
-import kaucher { Interval, Solution, solve_sum }
+import kaucher { ForwardInterval, Interval, ReversedInterval, Solution, solve_sum }
 import sim
 import tasks
+import ../src/samples { Sample }
+
+test "an interval becomes the solution that its direction names" {
+  shim = Solution.from_interval(Interval.parse("[20.2, 19.8]"))
+  expect "{shim}" == "must be adjustable from 19.8 to 20.2"
+  expect shim.for_drawing(2) == "must be adjustable from 19.80 to 20.20"
+  expect shim == solve_sum(Interval.parse("30 ± 0.3"), Interval.parse("50 ± 0.1"))
+
+  expect "{Solution.from_interval(Interval.parse("[19.8, 20.2]"))}" == "may vary from 19.8 to 20.2"
+  expect "{Solution.from_interval(Interval.parse("20"))}" == "may vary from 20 to 20"
+}
+
+test "a solution's interval can be saved as text and read back" (first: Sample, second: Sample) {
+  solution = solve_sum(first.interval(), second.interval())
+  saved = Interval.parse("{solution.interval()}")
+  expect Solution.from_interval(saved) == solution
+  expect (ForwardInterval.of(saved) is not none) == (solution is :allowance(_))
+  expect (ReversedInterval.of(saved) is not none) == (solution is :adjustment(_))
+}
 
 type Name = allowance | adjustment
 
