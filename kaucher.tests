@@ -29,6 +29,13 @@ test "each part of a stack spends some of the tolerance, until an adjustment is 
   ]
 }
 
+test "an allowance has the same words if a known part is adjustable" {
+  known = Interval.parse("10 ± 0.3").add(Interval.parse("[20.2, 19.8]"))
+  solution = solve_sum(known, Interval.parse("50 ± 0.2"))
+  expect "{solution}" == "may vary from 19.9 to 20.1"
+  expect solution.for_drawing(1) == "may vary from 19.9 to 20.1"
+}
+
 test "a product is solved for an allowance or an adjustment" {
   known = Interval.from_ints(2, 3)
   expect solve_product(known, Interval.from_ints(6, 10)) == :allowance(Interval.parse("[3, 10/3]"))
