@@ -75,6 +75,44 @@ test "sizes may be zero or negative, and aren't rounded" {
     """
 }
 
+fn thin_chart(total: Str) -> ShimChart { chart("[10, 10.16]", "{total} ± 0.05", "0.005", "0.01") }
+
+test "sizes are made as thick as they can be, if that makes them all real" {
+  thickened = thin_chart("10.15")
+  expect "{thickened}" == """
+    9.995 to 10.015: use [0.16, 0.18]
+    10.015 to 10.085: use [0.09, 0.11]
+    10.085 to 10.165: use [0.02, 0.04]
+    """
+
+  fit = thickened.fit(Fraction.parse("10.165"))
+  expect "{fit.shim} gives {fit.totals}" == "[0.02, 0.04] gives [10.18, 10.2]"
+}
+
+test "a shim that starts at zero isn't real, and centered sizes that are real stay" {
+  expect "{thin_chart("10.16")}" == """
+    9.995 to 10.015: use [0.17, 0.19]
+    10.015 to 10.085: use [0.1, 0.12]
+    10.085 to 10.165: use [0.03, 0.05]
+    """
+  expect "{thin_chart("10.17")}" == """
+    9.995 to 10.045: use [0.15, 0.17]
+    10.045 to 10.115: use [0.08, 0.1]
+    10.115 to 10.165: use [0.01, 0.03]
+    """
+}
+
+test "sizes stay centered if no real shims would do" {
+  expect "{thin_chart("10.131").rows.map(row => row.shim)}"
+    == "[[0.141, 0.161], [0.071, 0.091], [0.001, 0.021]]"
+  expect "{thin_chart("10.13").rows.map(row => row.shim)}"
+    == "[[0.11, 0.13], [0.04, 0.06], [-0.03, -0.01]]"
+}
+
+test "a single size is made real too" {
+  expect "{chart("30 ± 0.3", "30 ± 0.5", "1", "0.05")}" == "28.7 to 31.3: use [0.1, 0.2]"
+}
+
 test "bad input is refused before the sizes are counted" {
   max_sizes = each(10, 0)
   expect chart("[1, 0]", "5", "0", "-1", max_sizes) fails BadInput.reversed_known(_)
