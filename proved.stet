@@ -405,6 +405,23 @@ pub fn no_fewer_sizes_would_do(
   chart.rows.size <= others.size
 }
 
+// Take any real shims of the given tolerance that would do, however many and however they're
+// spaced. Then a chart to order has only real shims.
+pub proof fn an_order_is_real_if_it_can_be(
+  known: Interval,
+  target: Interval,
+  gauge_error: Fraction,
+  tolerance: Fraction,
+  max_sizes: Int,
+  others: [Ends],
+) {
+  spec order = Order { job: job_of(known, target, gauge_error), tolerance: tolerance.value() }
+  require order.can_use(others), every shim in others { shims.is_real(shim) }
+  claim if ShimChart.to_order(known, target, gauge_error, tolerance, max_sizes) returns chart {
+    every row in chart.rows { shims.is_real(row.shim.value()) }
+  }
+}
+
 // If I'm told how many sizes are needed, then accepting that many gets me a chart of that many.
 pub fn the_sizes_needed_are_enough(
   known: Interval,

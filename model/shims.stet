@@ -34,6 +34,9 @@ pub spec fn Job.suits(self, shim: Ends, reading: Rational) -> Bool {
   }
 }
 
+// Whether a shim can be made.
+pub spec fn is_real(shim: Ends) -> Bool { shim.start.sign() > 0 and shim.end.sign() > 0 }
+
 // Whether every possible reading has one of these shims to suit it.
 pub spec fn Job.can_use(self, shims: [Ends]) -> Bool {
   opaque

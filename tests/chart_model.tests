@@ -66,11 +66,26 @@ fn Model.rows(self, shims: [Span]) -> List<Row> {
   }
 }
 
-fn Model.sizes(self, tolerance: Int, count: Int) -> List<Span> {
+fn Model.centered_sizes(self, tolerance: Int, count: Int) -> List<Span> {
   step = @target.high - @target.low - 2 * tolerance - 2 * @error
   middle = (@target.low - @known.low + @target.high - @known.high) / 2
   sizes = List.filled_by(count, i => middle + (2 * i - (count - 1)) * step / 2)
   sizes.map(size => Span { low: size - tolerance, high: size + tolerance })
+}
+
+fn Span.is_real(self) -> Bool { @low > 0 and @high > 0 }
+
+fn thicken(shims: [Span], amount: Int) -> List<Span> {
+  shims.map(shim => Span { low: shim.low + amount, high: shim.high + amount })
+}
+
+fn Model.sizes(self, tolerance: Int, count: Int) -> List<Span> {
+  centered = @centered_sizes(tolerance, count)
+  if centered.all(shim => shim.is_real()) { return centered }
+
+  var thickest = centered
+  while @gaps(thicken(thickest, 1)).is_empty() { thickest = thicken(thickest, 1) }
+  if thickest.all(shim => shim.is_real()) { thickest } else { centered }
 }
 
 fn Model.expect_chart(self, chart: ShimChart, shims: [Span]) {
@@ -128,8 +143,9 @@ test "every small order is charted as the model says, with the first count of si
 
   for tolerance in [0, 4, 8] {
     // A positive step is at least 4, so none of these can need over 6 sizes.
-    needed =
-      [1, 2, 3, 4, 5, 6, 7].first_where(n => model.gaps(model.sizes(tolerance, n)).is_empty())
+    needed = [1, 2, 3, 4, 5, 6, 7].first_where(
+      n => model.gaps(model.centered_sizes(tolerance, n)).is_empty()
+    )
     count = needed else {
       expect ShimChart.to_order(
         known,
@@ -151,5 +167,32 @@ test "every small order is charted as the model says, with the first count of si
       fraction(tolerance),
       count - 1,
     ) fails TooManySizes { .. }
+  }
+}
+
+test "every small order has only real shims, exactly if some real ones would do" {
+  model = Model {
+    known: span(0, each(0..=4)),
+    target: span(each(-1..=2), each(0..=5)),
+    error: each(0, 4),
+  }
+
+  (known, target, error) = (model.known.interval(), model.target.interval(), fraction(model.error))
+
+  for tolerance in [0, 4] {
+    chart = ShimChart.to_order(
+      known,
+      target,
+      error,
+      fraction(tolerance),
+      10,
+    ) catch NoSizesWillDo(_) {
+      continue
+    }
+
+    // A shim that's thicker than these is over the target with any stack.
+    all_real =
+      List.filled_by(model.target.high + 4, i => Span { low: i + 1, high: i + 1 + 2 * tolerance })
+    expect chart.rows.all(row => row.shim.low().sign() > 0) == model.gaps(all_real).is_empty()
   }
 }
