@@ -27,6 +27,8 @@
 11. Each number in the text for a drawing has exactly the places that I asked for, and is less than
     one unit in its last place from the exact end. So an end that already fits keeps its value.
 12. That text calls the answer an allowance or an adjustment just as the exact solution does.
+13. If real shims of my tolerance would do, a chart to order has only real shims, which have both
+    ends above zero. Rules 9 and 10 still hold for it.
 
 ## Other rules
 - A fraction prints as a decimal if that ends, and otherwise as a ratio, so 3/8 prints as `0.375`.

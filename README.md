@@ -106,14 +106,16 @@ fn main() {
 }
 ```
 
-The real stack is within the known interval, and within the gauge's error of its reading. So the *possible readings* are the known interval, widened by that error at each end. A shim is an interval, which may be zero or negative. It *suits* a reading if every such stack, with every thickness of the shim, is within the target, ends included.
+The real stack is within the known interval, and within the gauge's error of its reading. So the *possible readings* are the known interval, widened by that error at each end. A shim is an interval, which may be zero or negative, and is *real* if both its ends are above zero. It *suits* a reading if every such stack, with every thickness of the shim, is within the target, ends included.
 
 | Call | What it does |
 |-|-|
 | `ShimChart.from_stock(known, target, gauge_error, stock)` | Charts the fewest shims from a list, in any order, that suit all possible readings. Each row takes, of the shims that suit its start, the one that suits the highest reading, and ends there. A tie goes to the earliest in the list. |
-| `ShimChart.to_order(known, target, gauge_error, shim_tolerance, max_sizes)` | Chooses the fewest sizes, each made to ± `shim_tolerance`, and charts them by the same rule. They step by the target's width less twice the tolerance and twice the error, and are centered on the middle of the sum's solution. Every row is kept in memory, and only `max_sizes` limits how many there are. |
+| `ShimChart.to_order(known, target, gauge_error, shim_tolerance, max_sizes)` | Chooses the fewest sizes, each made to ± `shim_tolerance`, and charts them by the same rule. They step by the target's width less twice the tolerance and twice the error, and are centered on the middle of the sum's solution, unless they have to be thicker to be real. Every row is kept in memory, and only `max_sizes` limits how many there are. |
 | `chart.rows` | Lists each row's `readings` and `shim`, lowest first. |
 | `chart.fit(reading)` | Gives that row's `shim`, and exactly the `totals` that can result. A reading on the border of two rows belongs to the earlier. |
+
+If the centered sizes aren't all real, `to_order` makes them all thicker by the same amount, the most that leaves every possible reading a shim that suits it. If they still aren't all real, it charts the centered ones. **So if an order has a shim that isn't real, no real shims of that tolerance would do.**
 
 Each failure prints in plain words, and you can catch one kind by its type, as in `catch Gaps(e) { … }`.
 
@@ -175,6 +177,7 @@ For shim charts, with "suits" as it's defined above and in model/shims.stet:
 - `from_stock` and `to_order` fail with `BadInput` exactly if an interval is reversed, or the error or the tolerance is negative.
 - Otherwise, `from_stock` gives a chart exactly if every possible reading has a shim in the stock that suits it. The chart's shims are from the stock, and no fewer of them would do.
 - `to_order`'s shims have your tolerance, there are no more than you accept, and no fewer of that tolerance would do, whatever their sizes. It never says that no number would do if some would.
+- If any real shims of your tolerance would do, however many, then a chart from `to_order` has only real shims.
 - If it fails with `TooManySizes`, then `needed` is more than `max_sizes`, and no fewer would do. Calling it again with that many gives a chart with that many rows, but only if they fit in memory. A million rows take about 1 GB, and running out ends your program.
 
 Making a chart uses Stet's sort, whose order isn't proved here, but is checked on every call.
@@ -187,7 +190,7 @@ The proofs rely on the claims of Stet's `big` for arithmetic on whole numbers. I
 - That a drawing's text spells its two numbers, lower first and with all their places, and has the solution's own words. The text is read back for generated solutions, at 0 to 100 places.
 - That calls don't panic. They're tried on generated fractions, and on some with thousands of digits.
 - That sums and products of thousands of parts don't stall.
-- Which of several equally short charts you get, including ties and the spacing and centering of sizes. Also the list of gaps, the other numbers in a chart's failures, and how charts and those failures print.
+- Which of several equally short charts you get, including ties, the spacing and centering of sizes, and when and how far they're thickened. Also the list of gaps, the other numbers in a chart's failures, and how charts and those failures print.
 - That stocks and orders of thousands of shims don't stall.
 
 Products and solutions are also compared with a brute-force search over small intervals, charts with a slow model that tries every reading on a grid, and the gcd with `big`'s.

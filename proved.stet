@@ -416,10 +416,14 @@ pub proof fn an_order_is_real_if_it_can_be(
   others: [Ends],
 ) {
   spec order = Order { job: job_of(known, target, gauge_error), tolerance: tolerance.value() }
+
   require order.can_use(others), every shim in others { shims.is_real(shim) }
+
   claim if ShimChart.to_order(known, target, gauge_error, tolerance, max_sizes) returns chart {
     every row in chart.rows { shims.is_real(row.shim.value()) }
   }
+
+  if order.is_valid() { orders.real_shims_need_room(order, others) }
 }
 
 // If I'm told how many sizes are needed, then accepting that many gets me a chart of that many.

@@ -77,6 +77,10 @@ pub spec fn Order.needs(self, count: Int) -> Bool {
   @is_enough(count) and not @is_enough(count - 1)
 }
 
+// Whether the thickest shim that suits the highest stack is real. `real_shims_need_room` shows that
+// no real shims would do otherwise.
+pub spec fn Order.has_room(self) -> Bool { not @nominal().end.is_at_most(@tolerance) }
+
 // Whether a factor clears all of the order's numbers.
 spec fn Order.is_cleared_by(self, factor: Int) -> Bool {
   Job { known, target, gauge_error } = @job
@@ -259,6 +263,22 @@ pub proof fn fewer_sizes_fail(order: Order, stock: [Ends]) {
   }
 }
 
+// If real shims would do, one of them suits the highest reading.
+pub proof fn real_shims_need_room(order: Order, stock: [Ends]) {
+  require order.is_valid(), order.can_use(stock), every shim in stock { shims.is_real(shim) }
+  claim order.has_room()
+
+  (job, highest) = (order.job, order.job.readings().end)
+  shims.readings_run_forward(job)
+  prove any shim in stock { job.suits(shim, highest) } by { unfold job.can_use(stock) }
+  if stock.find_where(shim => job.suits(shim, highest)) is some(at) {
+    no_step_leaves_one_size(order, stock[at])
+    factor = order.scale_with([stock[at].start])
+    scaled_order(order, factor)
+    scaled_reach(order, stock[at], factor)
+  }
+}
+
 // Whether the sizes go down a step at a time, from at least `nominal`'s start to at most its end.
 pub spec fn are_spaced(sizes: [Rational], nominal: Ends, step: Rational) -> Bool {
   sizes.size > 0
@@ -284,39 +304,58 @@ proof fn one_step_down(largest: Rational, step: Rational, at: Int) {
   )
 }
 
-// The fewest sizes that can span `nominal` do so if they're centered on it.
-pub proof fn centered_sizes_are_spaced(
+pub proof fn fewest_sizes_span(nominal: Ends, step: Rational, count: Int) {
+  require can_span(nominal, step, count), not can_span(nominal, step, count - 1)
+  claim count == 1 or (count > 1 and step.sign() > 0)
+  claim nominal.start.is_at_most(nominal.end.add(step.mul(rational.whole(count - 1))))
+
+  unfold can_span(nominal, step, count)
+  unfold can_span(nominal, step, count - 1)
+  factor = scale.common([step, nominal.start, nominal.end])
+  prove clears(factor, step) and clears(factor, nominal.start) and clears(factor, nominal.end)
+  scale.scaled_multiple(step, count - 1, factor)
+}
+
+proof fn sizes_end_at(smallest: Rational, step: Rational, last: Int, at: Int) {
+  spec size = size_at(smallest.add(step.mul(rational.whole(last))), step, at)
+
+  require at == last or (at < last and step.sign() > 0)
+
+  claim smallest.is_at_most(size) and (at != last or size.is_at_most(smallest))
+
+  factor = scale.common([smallest, step])
+  prove clears(factor, smallest) and clears(factor, step)
+  scale.scaled_multiple(step, last, factor)
+  scale.scaled_multiple(step, at, factor)
+  prove scaled(step, factor) * at <= scaled(step, factor) * last
+}
+
+// Sizes that step down to `smallest` are spaced if they start high enough and end low enough.
+pub proof fn stepped_sizes_are_spaced(
   sizes: [Rational],
   nominal: Ends,
   step: Rational,
-  largest: Rational,
+  smallest: Rational,
   count: Int,
 ) {
-  spec spread = step.mul(rational.whole(count - 1))
+  spec largest = smallest.add(step.mul(rational.whole(count - 1)))
 
-  require can_span(nominal, step, count), not can_span(nominal, step, count - 1)
-  require largest.add(largest) == nominal.start.add(nominal.end).add(spread)
+  require count == 1 or (count > 1 and step.sign() > 0)
+  require nominal.start.is_at_most(largest), smallest.is_at_most(nominal.end)
   require sizes.size == count
   require every i, size in sizes { size == largest.add(step.mul(rational.whole(i)).neg()) }
 
   claim are_spaced(sizes, nominal, step)
+  claim every i in 0..count { smallest.is_at_most(sizes[i]) } by {
+    sizes_end_at(smallest, step, count - 1, i)
+  }
 
-  unfold can_span(nominal, step, count)
-  unfold can_span(nominal, step, count - 1)
   prove sizes[0] == largest
   prove every i in 1..count { sizes[i] == sizes[i - 1].add(step.neg()) } by {
     one_step_down(largest, step, i)
   }
 
-  factor = scale.common([largest, step, nominal.start, nominal.end])
-  prove clears(factor, largest)
-    and clears(factor, step)
-    and clears(factor, nominal.start)
-    and clears(factor, nominal.end)
-  scale.scaled_multiple(step, count - 1, factor)
-  prove nominal.start.is_at_most(largest) and largest.add(spread.neg()).is_at_most(nominal.end) by {
-    cases nominal.is_forward()
-  }
+  sizes_end_at(smallest, step, count - 1, count - 1)
 }
 
 proof fn sizes_take_turns(order: Order, size: Rational, reading: Rational) {

@@ -72,7 +72,8 @@ pub fn ShimChart.from_stock(
 
 // Charts the fewest sizes that will do, if each is made to ± `shim_tolerance`. They step by the
 // target's width less twice that and twice the gauge's error, and are centered on the sum's
-// solution.
+// solution. But if a shim then has an end that isn't above zero, and moving them up mends that,
+// they're as thick as they can be. So the shims are all real if any real ones would do.
 pub fn ShimChart.to_order(
   known: Interval,
   target: Interval,
@@ -85,6 +86,10 @@ pub fn ShimChart.to_order(
   claim if succeeds { result.job() == order.job and result.rows.size <= max_sizes }
   claim if succeeds {
     every row in result.rows { order.allows(row.shim.value()) }
+  }
+
+  claim if succeeds and order.has_room() {
+    every row in result.rows { shims.is_real(row.shim.value()) }
   }
 
   claim if succeeds { order.needs(result.rows.size) }

@@ -56,6 +56,7 @@ proof fn ShimChart.uses_every_size(self, order: Order, ordered: List<Interval>) 
   require order.is_valid(), order.job == @job(), order.can_use(values(ordered))
   require order.needs(ordered.size), @is_fewest_of(ordered)
   claim @rows.size == ordered.size and every row in @rows { order.allows(row.shim.value()) }
+  claim every row in @rows { ordered.has(row.shim) }
 
   unfold @is_fewest_of(ordered)
   prove @rows.size <= ordered.size

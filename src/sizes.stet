@@ -5,6 +5,7 @@ import ../model/ends { Ends }
 import ../model/orders { Order, can_span }
 import ../model/rational { Rational }
 import ../model/scale
+import ../model/shims { is_real }
 import ./assembly { Assembly, BadInput }
 import ./fraction { Fraction }
 import ./interval { Interval, values }
@@ -36,6 +37,10 @@ pub fn choose_sizes(assembly: Assembly, tolerance: Fraction, max_sizes: Int) -> 
     order.can_use(values(result)) and every shim in result { shim.value().is_forward() }
   }
 
+  claim if succeeds and order.has_room() {
+    every shim in result { is_real(shim.value()) }
+  }
+
   claim if fails NoSizesWillDo(_) {
     not order.nominal().is_forward() and order.step().sign() <= 0
   }
@@ -55,10 +60,10 @@ pub fn choose_sizes(assembly: Assembly, tolerance: Fraction, max_sizes: Int) -> 
 
   needed = count_sizes(nominal, step)
   if needed.to_int() is some(count) and count <= max_sizes {
-    sizes = space_out(nominal, step, count)
-    shims = with_tolerance(sizes, tolerance)
-    proof spaced_shims_do(order, sizes, shims)
-    return shims
+    sizes = space_out(nominal, step, count, tolerance)
+    ordered = with_tolerance(sizes, tolerance)
+    proof spaced_shims_do(order, sizes, ordered)
+    return ordered
   }
 
   fail TooManySizes { needed, max_sizes }
@@ -95,24 +100,48 @@ fn steps_across(distance: Fraction, step: Fraction) -> Integer {
   steps
 }
 
-// Returns `count` sizes that are a step apart and centered on `nominal`, largest first.
-fn space_out(nominal: Interval, step: Fraction, count: Int) -> List<Fraction> {
+// Returns the smallest of some sizes that span `nominal`, if the largest is `spread` above it. They
+// are centered, unless moving them up makes all of their shims real.
+fn smallest_size(nominal: Interval, spread: Fraction, tolerance: Fraction) -> Fraction {
+  spec exact = nominal.value()
+  proved require exact.start.is_at_most(exact.end.add(spread.value()))
+  claim result.value().is_at_most(exact.end)
+  claim exact.start.is_at_most(result.value().add(spread.value()))
+  claim if result.is_at_most(tolerance) { nominal.end.is_at_most(tolerance) }
+
+  centered = half(nominal.start.add(nominal.end).sub(spread))
+  prove scale.common([centered.value(), exact.start, exact.end, spread.value()]) > 0
+
+  // A size above the tolerance is real, and one above `nominal`'s end misses the highest stack.
+  is_worth_moving = centered.is_at_most(tolerance) and not nominal.end.is_at_most(tolerance)
+  if is_worth_moving { nominal.end } else { centered }
+}
+
+// Returns `count` sizes that are a step apart and span `nominal`, largest first.
+fn space_out(nominal: Interval, step: Fraction, count: Int, tolerance: Fraction) -> List<Fraction> {
   proved require can_span(nominal.value(), step.value(), count)
   proved require not can_span(nominal.value(), step.value(), count - 1)
   claim result.size == count
   claim orders.are_spaced(result.map(size => size.value()), nominal.value(), step.value())
+  claim nominal.end.value().is_at_most(tolerance.value()) or are_above(result, tolerance.value())
 
   spread = step.mul(Fraction.from_int(count - 1))
-  largest = half(nominal.start.add(nominal.end).add(spread))
+  proof orders.fewest_sizes_span(nominal.value(), step.value(), count)
+  smallest = smallest_size(nominal, spread, tolerance)
+  largest = smallest.add(spread)
   sizes = List.filled_by(count, i => largest.sub(step.mul(Fraction.from_int(i))))
-  proof orders.centered_sizes_are_spaced(
+  proof orders.stepped_sizes_are_spaced(
     sizes.map(size => size.value()),
     nominal.value(),
     step.value(),
-    largest.value(),
+    smallest.value(),
     count,
   )
   sizes
+}
+
+spec fn are_above(sizes: [Fraction], limit: Rational) -> Bool {
+  every size in sizes { not size.value().is_at_most(limit) }
 }
 
 fn with_tolerance(sizes: [Fraction], tolerance: Fraction) -> List<Interval> {
@@ -124,22 +153,31 @@ fn with_tolerance(sizes: [Fraction], tolerance: Fraction) -> List<Interval> {
   sizes.map(size => Interval.around(size, tolerance))
 }
 
-proof fn spaced_shims_do(order: Order, sizes: [Fraction], shims: [Interval]) {
+proof fn spaced_shims_do(order: Order, sizes: [Fraction], ordered: [Interval]) {
   spec numbers = sizes.map(size => size.value())
 
   require order.is_valid(), orders.are_spaced(numbers, order.nominal(), order.step())
-  require shims.size == sizes.size
+  require ordered.size == sizes.size
   require every i, size in sizes {
-    shims[i].value() == ends.around(size.value(), order.tolerance)
+    ordered[i].value() == ends.around(size.value(), order.tolerance)
   }
 
-  claim order.can_use(values(shims)) and every shim in shims { shim.value().is_forward() }
+  claim order.can_use(values(ordered)) and every shim in ordered { shim.value().is_forward() }
+  claim if are_above(sizes, order.tolerance) {
+    every shim in ordered { is_real(shim.value()) }
+  }
 
-  prove every i, number in numbers { values(shims)[i] == order.shim_of(number) } by {
+  prove every i, size in sizes {
+    size.value().is_at_most(order.tolerance) or is_real(ordered[i].value())
+  } by {
+    prove scale.common([size.value(), order.tolerance]) > 0
+  }
+
+  prove every i, number in numbers { values(ordered)[i] == order.shim_of(number) } by {
     unfold order.shim_of(number)
   }
 
-  orders.spaced_sizes_do(order, numbers, values(shims))
+  orders.spaced_sizes_do(order, numbers, values(ordered))
 }
 
 fn twice(number: Fraction) -> Fraction { number.add(number) }
