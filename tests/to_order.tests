@@ -128,3 +128,29 @@ test "thousands of sizes are charted, and each can be looked up" {
   expect large.rows.size == 16_500
   for row in large.rows { expect large.fit(row.readings.end).shim == row.shim }
 }
+
+test "accepting more than 100,000 sizes is accepting 100,000" {
+  (accepted, limit) = each(
+    (10, 10),
+    (99_999, 99_999),
+    (100_000, 100_000),
+    (100_001, 100_000),
+    (165_000_000_000, 100_000),
+    (Int.max_value(), 100_000),
+  )
+  message = "{shaft_chart("0.044999999999", accepted)}" catch TooManySizes(e) { "{e}" }
+  expect message == "the number of sizes needed is 165000000000, but the most accepted is {limit}"
+}
+
+test "an order has up to 100,000 rows, and no more" {
+  longest = chart("[0, 100000]", "[200000, 200001]", "0", "0", 1_000_000)
+  expect longest.rows.size == 100_000
+  expect "{longest.rows[0]}" == "0 to 1: use [200000, 200000]"
+  expect "{longest.rows[99_999]}" == "99999 to 100000: use [100001, 100001]"
+
+  message = "{chart("[0, 100001]", "[200000, 200001]", "0", "0", 1_000_000).rows.size}" catch TooManySizes(e) {
+    "{e}"
+  }
+
+  expect message == "the number of sizes needed is 100001, but the most accepted is 100000"
+}
