@@ -84,6 +84,7 @@ pub fn ShimChart.to_order(
   spec order = Order { job: job_of(known, target, gauge_error), tolerance: shim_tolerance.value() }
   claim (fails BadInput) == not order.is_valid()
   claim if succeeds { result.job() == order.job and result.rows.size <= max_sizes }
+  claim if succeeds { result.rows.size <= 100_000 }
   claim if succeeds {
     every row in result.rows { order.allows(row.shim.value()) }
   }

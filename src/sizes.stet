@@ -32,6 +32,9 @@ pub fn choose_sizes(assembly: Assembly, tolerance: Fraction, max_sizes: Int) -> 
     fails BadInput | NoSizesWillDo | TooManySizes {
   spec order = Order { job: assembly.job(), tolerance: tolerance.value() }
   claim (fails BadInput) == not order.is_valid()
+
+  // A refusal has to come before the list is made, or the memory may already have run out.
+  claim before space_out(_, _, count, _) { count <= 100_000 }
   claim if succeeds { result.size <= max_sizes and order.needs(result.size) }
   claim if succeeds {
     order.can_use(values(result)) and every shim in result { shim.value().is_forward() }
