@@ -29,6 +29,8 @@
 12. That text calls the answer an allowance or an adjustment just as the exact solution does.
 13. If real shims of my tolerance would do, a chart to order has only real shims, which have both
     ends above zero. Rules 9 and 10 still hold for it.
+14. A chart to order never has more than 100,000 rows, and a refusal for too many gives the exact
+    number needed.
 
 ## Other rules
 - A fraction prints as a decimal if that ends, and otherwise as a ratio, so 3/8 prints as `0.375`.

@@ -110,12 +110,14 @@ The real stack is within the known interval, and within the gauge's error of its
 
 | Call | What it does |
 |-|-|
-| `ShimChart.from_stock(known, target, gauge_error, stock)` | Charts the fewest shims from a list, in any order, that suit all possible readings. Each row takes, of the shims that suit its start, the one that suits the highest reading, and ends there. A tie goes to the earliest in the list. |
-| `ShimChart.to_order(known, target, gauge_error, shim_tolerance, max_sizes)` | Chooses the fewest sizes, each made to ± `shim_tolerance`, and charts them by the same rule. They step by the target's width less twice the tolerance and twice the error, and are centered on the middle of the sum's solution, unless they have to be thicker to be real. Every row is kept in memory, and only `max_sizes` limits how many there are. |
+| `ShimChart.from_stock(known, target, gauge_error, stock)` | Charts the fewest shims from a list, of any length and in any order, that suit all possible readings. Each row takes, of the shims that suit its start, the one that suits the highest reading, and ends there. A tie goes to the earliest in the list. |
+| `ShimChart.to_order(known, target, gauge_error, shim_tolerance, max_sizes)` | Chooses the fewest sizes, each made to ± `shim_tolerance`, and charts them by the same rule. They step by the target's width less twice the tolerance and twice the error, and are centered on the middle of the sum's solution, unless they have to be thicker to be real. **An order has at most 100,000 sizes,** so a larger `max_sizes` counts as 100,000. |
 | `chart.rows` | Lists each row's `readings` and `shim`, lowest first. |
 | `chart.fit(reading)` | Gives that row's `shim`, and exactly the `totals` that can result. A reading on the border of two rows belongs to the earlier. |
 
 If the centered sizes aren't all real, `to_order` makes them all thicker by the same amount, the most that leaves every possible reading a shim that suits it. If they still aren't all real, it charts the centered ones. **So if an order has a shim that isn't real, no real shims of that tolerance would do.**
+
+Every row is kept in memory. An order of 100,000 rows takes about 100 MB with short numbers, and 400 MB with numbers of 1,000 digits. Running out of memory ends your program.
 
 Each failure prints in plain words, and you can catch one kind by its type, as in `catch Gaps(e) { … }`.
 
@@ -124,7 +126,7 @@ Each failure prints in plain words, and you can catch one kind by its type, as i
 | `BadInput` | The input, in one of the cases `:reversed_known`, `:reversed_target`, `:reversed_shim`, `:negative_gauge_error` and `:negative_shim_tolerance` | This is checked before anything else, even for a shim that isn't needed. |
 | `Gaps` | `gaps`, lowest first | The stock won't do. Each gap is the two ends of an unbroken stretch of readings that no shim suits, though one may suit an end. |
 | `NoSizesWillDo` | `step` | One size isn't enough, and the step is zero or negative. |
-| `TooManySizes` | `needed`, which is a `big.Integer`, and `max_sizes` | More sizes are needed than you accept. |
+| `TooManySizes` | `needed`, which is an exact `big.Integer`, and `max_sizes`, the limit that applied | More sizes are needed than you accept, or more than 100,000. |
 | `OutsideChart` | `reading`, and the possible `readings` | `fit` was given a reading that isn't possible. |
 
 ### Intervals
@@ -176,9 +178,9 @@ For shim charts, with "suits" as it's defined above and in model/shims.stet:
 - If you fit that shim, the assembly is within the `totals`, and those are within the target, however the gauge and the shim err within their limits. Both ends of the totals can really happen.
 - `from_stock` and `to_order` fail with `BadInput` exactly if an interval is reversed, or the error or the tolerance is negative.
 - Otherwise, `from_stock` gives a chart exactly if every possible reading has a shim in the stock that suits it. The chart's shims are from the stock, and no fewer of them would do.
-- `to_order`'s shims have your tolerance, there are no more than you accept, and no fewer of that tolerance would do, whatever their sizes. It never says that no number would do if some would.
+- `to_order`'s shims have your tolerance, there are no more than you accept and never more than 100,000, and no fewer of that tolerance would do, whatever their sizes. It never says that no number would do if some would.
 - If any real shims of your tolerance would do, however many, then a chart from `to_order` has only real shims.
-- If it fails with `TooManySizes`, then `needed` is more than `max_sizes`, and no fewer would do. Calling it again with that many gives a chart with that many rows, but only if they fit in memory. A million rows take about 1 GB, and running out ends your program.
+- If it fails with `TooManySizes`, then the limit that it names is the lower of yours and 100,000, `needed` is more than that, and no fewer would do. Calling it again with that many gives a chart with that many rows, unless they're over 100,000, when it fails with the same `needed`.
 
 Making a chart uses Stet's sort, whose order isn't proved here, but is checked on every call.
 

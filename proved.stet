@@ -398,7 +398,7 @@ pub fn no_fewer_sizes_would_do(
       others.size,
       e.needed.value() - 1,
     )
-    return e.needed.to_int() is some(needed) and max_sizes < needed <= others.size
+    return e.needed.to_int() is some(needed) and min(max_sizes, 100_000) < needed <= others.size
   }
 
   proof orders.more_sizes_span_too(order.nominal(), order.step(), others.size, chart.rows.size - 1)
@@ -426,7 +426,8 @@ pub proof fn an_order_is_real_if_it_can_be(
   if order.is_valid() { orders.real_shims_need_room(order, others) }
 }
 
-// If I'm told how many sizes are needed, then accepting that many gets me a chart of that many.
+// If I'm told how many sizes are needed, then accepting that many gets me a chart of that many,
+// unless it's over 100,000. Then I'm told the same number again.
 pub fn the_sizes_needed_are_enough(
   known: Interval,
   target: Interval,
@@ -441,11 +442,13 @@ pub fn the_sizes_needed_are_enough(
     TooManySizes(e) = failure else return true
     needed = e.needed.to_int() else return true
     chart = ShimChart.to_order(known, target, gauge_error, tolerance, needed) catch again {
-      proof if again is TooManySizes(more) {
+      TooManySizes(more) = again else return false
+      proof {
         orders.more_sizes_span_too(order.nominal(), order.step(), needed, more.needed.value() - 1)
+        orders.more_sizes_span_too(order.nominal(), order.step(), more.needed.value(), needed - 1)
       }
 
-      return false
+      return needed > 100_000 and more.needed.to_int() == needed
     }
 
     proof orders.more_sizes_span_too(order.nominal(), order.step(), chart.rows.size, needed - 1)

@@ -47,3 +47,9 @@ test "the laws of ordered sizes run to their end" {
   expect no_fewer_sizes_would_do(known, target, one, one, max_sizes, others)
   expect the_sizes_needed_are_enough(known, target, one, one, max_sizes)
 }
+
+test "the law of the sizes needed runs to its end, when they're too many for any order" {
+  (known, target) = (Interval.from_ints(0, 100_001), Interval.from_ints(0, 1))
+  zero = Fraction.from_int(0)
+  expect the_sizes_needed_are_enough(known, target, zero, zero, each(10, Int.max_value()))
+}

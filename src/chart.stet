@@ -74,6 +74,7 @@ pub fn ShimChart.from_stock(
 // target's width less twice that and twice the gauge's error, and are centered on the sum's
 // solution. But if a shim then has an end that isn't above zero, and moving them up mends that,
 // they're as thick as they can be. So the shims are all real if any real ones would do.
+// Accepting more than 100,000 sizes is the same as accepting 100,000.
 pub fn ShimChart.to_order(
   known: Interval,
   target: Interval,
@@ -99,7 +100,9 @@ pub fn ShimChart.to_order(
   }
 
   claim if fails TooManySizes(e) {
-    e.needed.value() > max_sizes and order.needs(e.needed.value())
+    e.max_sizes == min(max_sizes, 100_000)
+      and e.needed.value() > e.max_sizes
+      and order.needs(e.needed.value())
   }
 
   assembly = Assembly(known, target, gauge_error)

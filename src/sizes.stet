@@ -10,6 +10,9 @@ import ./assembly { Assembly, BadInput }
 import ./fraction { Fraction }
 import ./interval { Interval, values }
 
+// Every row of a chart is kept in memory, so no order may have more, whatever its caller accepts.
+const most_sizes = 100_000
+
 // One size isn't enough, and more can't help, since the step between them isn't positive.
 pub data NoSizesWillDo { step: Fraction }
 
@@ -19,6 +22,7 @@ NoSizesWillDo is Shown {
   }
 }
 
+// `max_sizes` is the limit that applied, which is the caller's or 100,000, whichever is lower.
 pub data TooManySizes { needed: Integer, max_sizes: Int }
 
 TooManySizes is Shown {
@@ -35,7 +39,10 @@ pub fn choose_sizes(assembly: Assembly, tolerance: Fraction, max_sizes: Int) -> 
 
   // A refusal has to come before the list is made, or the memory may already have run out.
   claim before space_out(_, _, count, _) { count <= 100_000 }
-  claim if succeeds { result.size <= max_sizes and order.needs(result.size) }
+  claim if succeeds {
+    result.size <= min(max_sizes, 100_000) and order.needs(result.size)
+  }
+
   claim if succeeds {
     order.can_use(values(result)) and every shim in result { shim.value().is_forward() }
   }
@@ -49,7 +56,9 @@ pub fn choose_sizes(assembly: Assembly, tolerance: Fraction, max_sizes: Int) -> 
   }
 
   claim if fails TooManySizes(e) {
-    e.needed.value() > max_sizes and order.needs(e.needed.value())
+    e.max_sizes == min(max_sizes, 100_000)
+      and e.needed.value() > e.max_sizes
+      and order.needs(e.needed.value())
   }
 
   if tolerance.sign() < 0 { fail BadInput.negative_shim_tolerance(tolerance) }
@@ -62,14 +71,15 @@ pub fn choose_sizes(assembly: Assembly, tolerance: Fraction, max_sizes: Int) -> 
   prove nominal.value() == order.nominal() and step.value() == order.step()
 
   needed = count_sizes(nominal, step)
-  if needed.to_int() is some(count) and count <= max_sizes {
+  limit = min(max_sizes, most_sizes)
+  if needed.to_int() is some(count) and count <= limit {
     sizes = space_out(nominal, step, count, tolerance)
     ordered = with_tolerance(sizes, tolerance)
     proof spaced_shims_do(order, sizes, ordered)
     return ordered
   }
 
-  fail TooManySizes { needed, max_sizes }
+  fail TooManySizes { needed, max_sizes: limit }
 }
 
 fn count_sizes(nominal: Interval, step: Fraction) -> Integer fails NoSizesWillDo {

@@ -74,3 +74,8 @@ test "a large stock is charted in any order, even if every shim is needed" {
   expect rows.size == count
   expect every i, row in rows { row.shim == Interval.parse("{-i} ± 1/3") }
 }
+
+test "a chart from stock may have more rows than an order may" {
+  stock = List.filled_by(100_001, i => "{-i}")
+  expect chart("0", stock, known: "[0, 100001]", target: "[0, 1]").rows.size == 100_001
+}
