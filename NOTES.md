@@ -41,8 +41,10 @@
 - A negative tolerance in text (`10 ± -0.1`) is refused, so that a slip can't make an adjustment.
   `Interval.around` takes a negative radius, and gives a reversed interval.
 - Dividing a fraction by zero, or making one with a denominator of zero, returns none.
-- Adding a short part to a long total, or multiplying by one, takes time in proportion to the
-  total's digits. Comparing two long numbers takes more, and combining them takes about the square.
+- Adding a short part to a long total takes time in proportion to the total's digits. So does
+  multiplying by one, unless both span zero, since that compares two long numbers.
+- Comparing two long numbers takes more than in proportion to their digits, and solving compares the
+  answer's ends. Combining two long numbers takes about the square, and so does reading one.
 - If several of a chart's inputs are bad, the failure names the first of these: the known interval,
   the target, the gauge error, and then the shim tolerance or the earliest reversed shim.
 - Accepting no sizes, or a negative number of them, isn't bad input. It fails as any limit that's too

@@ -147,6 +147,14 @@ Each failure prints in plain words, and you can catch one kind by its type, as i
 
 A `Fraction` comes from `parse` (`12`, `-0.05` or `3/8`), `from_int`, `from_ratio` or `from_big_ratio`. It has `add`, `sub`, `mul`, `div`, `neg`, `inverse`, `sign`, `is_at_most`, `min`, `max`, a `numerator` and a `denominator`. Fractions and intervals can be compared with `==`, and print as text that `parse` reads back.
 
+### Limits on speed
+No number is too large, but two things are slow with very long ones. The times depend on the machine.
+
+- **Long products whose factors span zero.** Multiplying by `[0.99123, 1.00457]` 10,000 times takes up to about 0.5 s, but by `[-0.99123, 1.00457]` it takes 8 to 16 s. A thousand of either take under 0.1 s.
+- **Reading a long number.** The time grows with the square of its length. A decimal of 10,000 random places takes about a millisecond, and one of a million takes 5 to 10 s.
+
+**If you read a stranger's text, limit its length first.** `Interval.parse` and `Fraction.parse` accept any length.
+
 ## What's proved
 These hold for numbers of every size. They're about the numbers that a call is given and returns. That text is read and printed as the right numbers is only tested. It isn't proved that a call returns: it might panic, or run out of memory. The claims are beside the code and in proved.stet, and model/ defines the mathematics that they're stated in.
 
@@ -193,6 +201,6 @@ The proofs rely on the claims of Stet's `big` for arithmetic on whole numbers. I
 - That calls don't panic. They're tried on generated fractions, and on some with thousands of digits.
 - That sums and products of thousands of parts don't stall.
 - Which of several equally short charts you get, including ties, the spacing and centering of sizes, and when and how far they're thickened. Also the list of gaps, the other numbers in a chart's failures, and how charts and those failures print.
-- That stocks and orders of thousands of shims don't stall.
+- That stocks and orders of 100,000 shims don't stall.
 
 Products and solutions are also compared with a brute-force search over small intervals, charts with a slow model that tries every reading on a grid, and the gcd with `big`'s.
