@@ -246,7 +246,7 @@ pub proof fn fewer_sizes_fail(order: Order, stock: [Ends]) {
   shims.usable_shims_cover(job, stock)
 
   // Some shim suits this reading, so there's at least one.
-  prove any reach in reaches { reach.has(reading) } by { unfold covers(reaches, job.readings()) }
+  prove any reach in reaches { reach.has(reading) }
 
   if order.step().sign() < 0 {
     if reaches.find_where(reach => reach.has(reading)) is some(at) {
@@ -270,7 +270,9 @@ pub proof fn real_shims_need_room(order: Order, stock: [Ends]) {
 
   (job, highest) = (order.job, order.job.readings().end)
   shims.readings_run_forward(job)
-  prove any shim in stock { job.suits(shim, highest) } by { unfold job.can_use(stock) }
+
+  // That shim's size is above the tolerance, since it's real, and is at most the end of `nominal`.
+  prove any shim in stock { job.suits(shim, highest) }
   if stock.find_where(shim => job.suits(shim, highest)) is some(at) {
     no_step_leaves_one_size(order, stock[at])
     factor = order.scale_with([stock[at].start])
@@ -295,8 +297,6 @@ proof fn one_step_down(largest: Rational, step: Rational, at: Int) {
   claim size_at(largest, step, at) == size_at(largest, step, at - 1).add(step.neg())
 
   factor = scale.common([largest, step])
-  scale.scaled_multiple(step, at, factor)
-  scale.scaled_multiple(step, at - 1, factor)
   scale.scaled_equality(
     size_at(largest, step, at),
     size_at(largest, step, at - 1).add(step.neg()),
@@ -324,9 +324,6 @@ proof fn sizes_end_at(smallest: Rational, step: Rational, last: Int, at: Int) {
   claim smallest.is_at_most(size) and (at != last or size.is_at_most(smallest))
 
   factor = scale.common([smallest, step])
-  prove clears(factor, smallest) and clears(factor, step)
-  scale.scaled_multiple(step, last, factor)
-  scale.scaled_multiple(step, at, factor)
   prove scaled(step, factor) * at <= scaled(step, factor) * last
 }
 
@@ -350,7 +347,6 @@ pub proof fn stepped_sizes_are_spaced(
     sizes_end_at(smallest, step, count - 1, i)
   }
 
-  prove sizes[0] == largest
   prove every i in 1..count { sizes[i] == sizes[i - 1].add(step.neg()) } by {
     one_step_down(largest, step, i)
   }

@@ -186,10 +186,6 @@ proof fn spaced_shims_do(order: Order, sizes: [Fraction], ordered: [Interval]) {
     prove scale.common([size.value(), order.tolerance]) > 0
   }
 
-  prove every i, number in numbers { values(ordered)[i] == order.shim_of(number) } by {
-    unfold order.shim_of(number)
-  }
-
   orders.spaced_sizes_do(order, numbers, values(ordered))
 }
 
