@@ -63,7 +63,7 @@ fn main() {
 
 A solution's name can't disagree with its ends. An `:allowance` holds a `ForwardInterval` and an `:adjustment` a `ReversedInterval`, and either can be used as an `Interval`. **Wrapping an interval in the wrong name panics.** To ask first, use `ForwardInterval.of(range)` or `ReversedInterval.of(range)`, which return none if it runs the other way.
 
-To get the range of either kind, call `solution.interval()`. One arm of a `match` can't bind both, since their types differ.
+One arm of a `match` can't bind both kinds' ranges, since their types differ, so `:allowance(range) | :adjustment(range) => …` doesn't compile. Write an arm for each, or call `solution.interval()` to get the range of either kind.
 
 ### An answer for a drawing
 `solution.for_drawing(places)` gives the same words with 0 to 100 decimal places. It shows all of the places, and never puts a minus sign on zero. Only this text is rounded, and the solution stays exact.

@@ -56,7 +56,8 @@ test "any other number of places is refused" {
   expect message == "the number of decimal places has to be from 0 to 100, and can't be {places}"
 }
 
-// In the rest, the nearest numbers would break rule 5 of NOTES.md.
+// In the rest, the nearest numbers would allow a part that doesn't fit, or leave out a setting
+// that's needed.
 
 test "an allowance is never widened" {
   // 3 × 3.33 is under the target, and 3 × 6.67 is over it.
