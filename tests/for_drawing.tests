@@ -41,6 +41,26 @@ test "a negative end has a minus sign, unless it's rounded to zero" {
   expect sum("1", "[0.996, 1.5]").for_drawing(2) == "may vary from 0.00 to 0.50"
 }
 
+test "a product whose known factor is reversed is rounded by its solution alone" {
+  gain = product("[3, 2]", "[10, 11]")
+  expect "{gain}" == "may vary from 10/3 to 5.5"
+  expect gain.for_drawing(2) == "may vary from 3.34 to 5.50"
+}
+
+test "a sum whose target is reversed is rounded by its solution alone" {
+  shim = sum("[1, 2]", "[16/3, 5]")
+  expect "{shim}" == "must be adjustable from 3 to 13/3"
+  expect shim.for_drawing(1) == "must be adjustable from 3.0 to 4.4"
+}
+
+test "ends just either side of zero go outward for an adjustment, and to zero for an allowance" {
+  shim = Solution.from_interval(Interval.parse("[1/300, -1/300]"))
+  expect shim.for_drawing(2) == "must be adjustable from -0.01 to 0.01"
+
+  spacer = Solution.from_interval(Interval.parse("[-1/300, 1/300]"))
+  expect spacer.for_drawing(2) == "may vary from 0.00 to 0.00"
+}
+
 test "the whole part may have any number of digits" {
   expect sum("0", "[9.995, 123456789012345678901234567890.001]").for_drawing(2)
     == "may vary from 10.00 to 123456789012345678901234567890.00"

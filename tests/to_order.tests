@@ -67,6 +67,16 @@ test "a single size is centered too, and counts toward the limit" {
   expect chart("30 ± 0.3", "50 ± 0.5", "0", "0.1", 0) fails TooManySizes { max_sizes: 0, .. }
 }
 
+test "an exact stack and an exact target take one exact shim, and no looser one would do" {
+  exact = chart("10", "12", "0", "0", 1)
+  expect "{exact}" == "10 to 10: use [2, 2]"
+  expect "{exact.fit(Fraction.parse("10")).totals}" == "[12, 12]"
+
+  message = "{chart("10", "12", "0", "0.01", 1)}" catch NoSizesWillDo(e) { "{e}" }
+  expect message
+    == "no number of sizes would do, since the tolerances leave a step of -0.02 between them"
+}
+
 test "sizes may be zero or negative, and aren't rounded" {
   expect "{chart("[0, 1]", "[0, 1/3]", "0", "0")}" == """
     0 to 1/3: use [0, 0]
@@ -111,6 +121,24 @@ test "sizes stay centered if no real shims would do" {
 
 test "a single size is made real too" {
   expect "{chart("30 ± 0.3", "30 ± 0.5", "1", "0.05")}" == "28.7 to 31.3: use [0.1, 0.2]"
+}
+
+test "thickened sizes aren't rounded" {
+  expect "{chart("[0, 0.5]", "[0.2, 8/15]", "0", "0")}" == """
+    0 to 1/6: use [11/30, 11/30]
+    1/6 to 0.5: use [1/30, 1/30]
+    """
+}
+
+test "a thickened order equals the chart from a stock of its shims" {
+  (known, target) = (Interval.parse("[10, 10.16]"), Interval.parse("10.15 ± 0.05"))
+  gauge_error = Fraction.parse("0.005")
+  stock = ["0.03", "0.17", "0.1"].map(size => Interval.parse("{size} ± 0.01"))
+  ordered = ShimChart.to_order(known, target, gauge_error, Fraction.parse("0.01"), 3)
+  expect ordered == ShimChart.from_stock(known, target, gauge_error, stock)
+
+  on_border = ordered.fit(Fraction.parse("10.015"))
+  expect "{on_border.shim} gives {on_border.totals}" == "[0.16, 0.18] gives [10.17, 10.2]"
 }
 
 test "bad input is refused before the sizes are counted" {
