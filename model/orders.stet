@@ -77,9 +77,14 @@ pub spec fn Order.needs(self, count: Int) -> Bool {
   @is_enough(count) and not @is_enough(count - 1)
 }
 
+// Whether a size's shim is real, as `a_real_size_has_a_real_shim` shows.
+pub spec fn is_real_size(size: Rational, tolerance: Rational) -> Bool {
+  not size.is_at_most(tolerance)
+}
+
 // Whether the thickest shim that suits the highest stack is real. `real_shims_need_room` shows that
 // no real shims would do otherwise.
-pub spec fn Order.has_room(self) -> Bool { not @nominal().end.is_at_most(@tolerance) }
+pub spec fn Order.has_room(self) -> Bool { is_real_size(@nominal().end, @tolerance) }
 
 // Whether a factor clears all of the order's numbers.
 spec fn Order.is_cleared_by(self, factor: Int) -> Bool {
@@ -289,7 +294,7 @@ pub spec fn are_spaced(sizes: [Rational], nominal: Ends, step: Rational) -> Bool
     and every i in 1..sizes.size { sizes[i] == sizes[i - 1].add(step.neg()) }
 }
 
-spec fn size_at(largest: Rational, step: Rational, at: Int) -> Rational {
+pub spec fn size_at(largest: Rational, step: Rational, at: Int) -> Rational {
   largest.add(step.mul(rational.whole(at)).neg())
 }
 
@@ -340,7 +345,7 @@ pub proof fn stepped_sizes_are_spaced(
   require count == 1 or (count > 1 and step.sign() > 0)
   require nominal.start.is_at_most(largest), smallest.is_at_most(nominal.end)
   require sizes.size == count
-  require every i, size in sizes { size == largest.add(step.mul(rational.whole(i)).neg()) }
+  require every i, size in sizes { size == size_at(largest, step, i) }
 
   claim are_spaced(sizes, nominal, step)
   claim every i in 0..count { smallest.is_at_most(sizes[i]) } by {
@@ -404,4 +409,11 @@ pub proof fn spaced_sizes_do(order: Order, sizes: [Rational], stock: [Ends]) {
     sizes_take_turns(order, sizes[sizes.size - 1], reading)
     some_size_suits(order, sizes, reading, sizes.size - 1)
   }
+}
+
+pub proof fn a_real_size_has_a_real_shim(size: Rational, tolerance: Rational) {
+  require tolerance.sign() >= 0, is_real_size(size, tolerance)
+  claim shims.is_real(ends.around(size, tolerance))
+
+  prove scale.common([size, tolerance]) > 0
 }

@@ -83,9 +83,12 @@ pub fn ShimChart.to_order(
   max_sizes: Int,
 ) -> ShimChart fails BadInput | NoSizesWillDo | TooManySizes {
   spec order = Order { job: job_of(known, target, gauge_error), tolerance: shim_tolerance.value() }
+  spec applied_limit = min(max_sizes, 100_000)
   claim (fails BadInput) == not order.is_valid()
-  claim if succeeds { result.job() == order.job and result.rows.size <= max_sizes }
-  claim if succeeds { result.rows.size <= 100_000 }
+  claim if succeeds {
+    result.job() == order.job and result.rows.size <= applied_limit
+  }
+
   claim if succeeds {
     every row in result.rows { order.allows(row.shim.value()) }
   }
@@ -100,13 +103,13 @@ pub fn ShimChart.to_order(
   }
 
   claim if fails TooManySizes(e) {
-    e.max_sizes == min(max_sizes, 100_000)
+    e.max_sizes == applied_limit
       and e.needed.value() > e.max_sizes
       and order.needs(e.needed.value())
   }
 
   assembly = Assembly(known, target, gauge_error)
-  ordered = sizes.choose_sizes(assembly, shim_tolerance, max_sizes)
+  ordered = sizes.choose_shims(assembly, shim_tolerance, max_sizes)
   chart = chart_shims(assembly, ordered) catch _ {
     prove false  // This shows that the panic can't happen.
     panic("the sizes leave no gaps")

@@ -1,17 +1,20 @@
-// Chooses the sizes of shims that are made to order.
+// Chooses the sizes of shims that are made to order. A size is one number, and its shim is that
+// number ± the tolerance.
+
+part sizes_proofs
 
 import big { Integer }
-import ../model/ends { Ends }
-import ../model/orders { Order, can_span }
-import ../model/rational { Rational }
+import ../model/ends
+import ../model/orders { Order, can_span, is_real_size }
+import ../model/rational
 import ../model/scale
 import ../model/shims { is_real }
 import ./assembly { Assembly, BadInput }
 import ./fraction { Fraction }
 import ./interval { Interval, values }
 
-// Every row of a chart is kept in memory, so no order may have more, whatever its caller accepts.
-const most_sizes = 100_000
+// The package's own limit on sizes, whatever a caller accepts, since every row is kept in memory.
+const package_limit = 100_000
 
 // One size isn't enough, and more can't help, since the step between them isn't positive.
 pub data NoSizesWillDo { step: Fraction }
@@ -22,7 +25,7 @@ NoSizesWillDo is Shown {
   }
 }
 
-// `max_sizes` is the limit that applied, which is the caller's or 100,000, whichever is lower.
+// `max_sizes` is the limit that applied, which is the lower of the caller's and the package's.
 pub data TooManySizes { needed: Integer, max_sizes: Int }
 
 TooManySizes is Shown {
@@ -32,15 +35,15 @@ TooManySizes is Shown {
 }
 
 // Returns the fewest shims of ± `tolerance` that suit all possible readings, thickest first.
-pub fn choose_sizes(assembly: Assembly, tolerance: Fraction, max_sizes: Int) -> List<Interval>
+pub fn choose_shims(assembly: Assembly, tolerance: Fraction, caller_limit: Int) -> List<Interval>
     fails BadInput | NoSizesWillDo | TooManySizes {
   spec order = Order { job: assembly.job(), tolerance: tolerance.value() }
   claim (fails BadInput) == not order.is_valid()
 
   // A refusal has to come before the list is made, or the memory may already have run out.
-  claim before space_out(_, _, count, _) { count <= 100_000 }
+  claim before space_out(_, _, count) { count <= 100_000 }
   claim if succeeds {
-    result.size <= min(max_sizes, 100_000) and order.needs(result.size)
+    result.size <= min(caller_limit, 100_000) and order.needs(result.size)
   }
 
   claim if succeeds {
@@ -56,7 +59,7 @@ pub fn choose_sizes(assembly: Assembly, tolerance: Fraction, max_sizes: Int) -> 
   }
 
   claim if fails TooManySizes(e) {
-    e.max_sizes == min(max_sizes, 100_000)
+    e.max_sizes == min(caller_limit, 100_000)
       and e.needed.value() > e.max_sizes
       and order.needs(e.needed.value())
   }
@@ -70,16 +73,21 @@ pub fn choose_sizes(assembly: Assembly, tolerance: Fraction, max_sizes: Int) -> 
 
   prove nominal.value() == order.nominal() and step.value() == order.step()
 
-  needed = count_sizes(nominal, step)
-  limit = min(max_sizes, most_sizes)
-  if needed.to_int() is some(count) and count <= limit {
-    sizes = space_out(nominal, step, count, tolerance)
-    ordered = with_tolerance(sizes, tolerance)
-    proof spaced_shims_do(order, sizes, ordered)
-    return ordered
-  }
+  count = within_limits(count_sizes(nominal, step), caller_limit)
+  spread = step.mul(Fraction.from_int(count - 1))
+  proof orders.fewest_sizes_span(order.nominal(), order.step(), count)
+  smallest = smallest_size(nominal, spread, tolerance)
+  sizes = space_out(smallest.add(spread), step, count)
+  ordered = with_tolerance(sizes, tolerance)
+  proof spaced_shims_do(order, smallest.value(), sizes, ordered)
+  ordered
+}
 
-  fail TooManySizes { needed, max_sizes: limit }
+// Returns the number of sizes needed, unless it's over the caller's limit or the package's.
+fn within_limits(take needed: Integer, caller_limit: Int) -> Int fails TooManySizes {
+  applied_limit = min(caller_limit, package_limit)
+  if needed.to_int() is some(count) and count <= applied_limit { return count }
+  fail TooManySizes { needed, max_sizes: applied_limit }
 }
 
 fn count_sizes(nominal: Interval, step: Fraction) -> Integer fails NoSizesWillDo {
@@ -114,47 +122,40 @@ fn steps_across(distance: Fraction, step: Fraction) -> Integer {
 }
 
 // Returns the smallest of some sizes that span `nominal`, if the largest is `spread` above it. They
-// are centered, unless moving them up makes all of their shims real.
+// are centered, unless thickening them makes all of their shims real.
 fn smallest_size(nominal: Interval, spread: Fraction, tolerance: Fraction) -> Fraction {
   spec exact = nominal.value()
   proved require exact.start.is_at_most(exact.end.add(spread.value()))
   claim result.value().is_at_most(exact.end)
   claim exact.start.is_at_most(result.value().add(spread.value()))
-  claim if result.is_at_most(tolerance) { nominal.end.is_at_most(tolerance) }
+  claim if is_real_size(exact.end, tolerance.value()) {
+    is_real_size(result.value(), tolerance.value())
+  }
 
   centered = half(nominal.start.add(nominal.end).sub(spread))
   prove scale.common([centered.value(), exact.start, exact.end, spread.value()]) > 0
+  if makes_real_shim(centered, tolerance) { return centered }
 
-  // A size above the tolerance is real, and one above `nominal`'s end misses the highest stack.
-  is_worth_moving = centered.is_at_most(tolerance) and not nominal.end.is_at_most(tolerance)
-  if is_worth_moving { nominal.end } else { centered }
+  // Any thicker, and no size would suit the highest stack.
+  thickened = nominal.end
+  if makes_real_shim(thickened, tolerance) { thickened } else { centered }
 }
 
-// Returns `count` sizes that are a step apart and span `nominal`, largest first.
-fn space_out(nominal: Interval, step: Fraction, count: Int, tolerance: Fraction) -> List<Fraction> {
-  proved require can_span(nominal.value(), step.value(), count)
-  proved require not can_span(nominal.value(), step.value(), count - 1)
+// Whether both ends of size ± tolerance are above zero, for a tolerance that isn't negative.
+fn makes_real_shim(size: Fraction, tolerance: Fraction) -> Bool {
+  claim result == is_real_size(size.value(), tolerance.value())
+
+  not size.is_at_most(tolerance)
+}
+
+// Returns `count` sizes that are a step apart, largest first.
+fn space_out(largest: Fraction, step: Fraction, count: Size) -> List<Fraction> {
   claim result.size == count
-  claim orders.are_spaced(result.map(size => size.value()), nominal.value(), step.value())
-  claim nominal.end.value().is_at_most(tolerance.value()) or are_above(result, tolerance.value())
+  claim every i, size in result {
+    size.value() == orders.size_at(largest.value(), step.value(), i)
+  }
 
-  spread = step.mul(Fraction.from_int(count - 1))
-  proof orders.fewest_sizes_span(nominal.value(), step.value(), count)
-  smallest = smallest_size(nominal, spread, tolerance)
-  largest = smallest.add(spread)
-  sizes = List.filled_by(count, i => largest.sub(step.mul(Fraction.from_int(i))))
-  proof orders.stepped_sizes_are_spaced(
-    sizes.map(size => size.value()),
-    nominal.value(),
-    step.value(),
-    smallest.value(),
-    count,
-  )
-  sizes
-}
-
-spec fn are_above(sizes: [Fraction], limit: Rational) -> Bool {
-  every size in sizes { not size.value().is_at_most(limit) }
+  List.filled_by(count, i => largest.sub(step.mul(Fraction.from_int(i))))
 }
 
 fn with_tolerance(sizes: [Fraction], tolerance: Fraction) -> List<Interval> {
@@ -164,29 +165,6 @@ fn with_tolerance(sizes: [Fraction], tolerance: Fraction) -> List<Interval> {
   }
 
   sizes.map(size => Interval.around(size, tolerance))
-}
-
-proof fn spaced_shims_do(order: Order, sizes: [Fraction], ordered: [Interval]) {
-  spec numbers = sizes.map(size => size.value())
-
-  require order.is_valid(), orders.are_spaced(numbers, order.nominal(), order.step())
-  require ordered.size == sizes.size
-  require every i, size in sizes {
-    ordered[i].value() == ends.around(size.value(), order.tolerance)
-  }
-
-  claim order.can_use(values(ordered)) and every shim in ordered { shim.value().is_forward() }
-  claim if are_above(sizes, order.tolerance) {
-    every shim in ordered { is_real(shim.value()) }
-  }
-
-  prove every i, size in sizes {
-    size.value().is_at_most(order.tolerance) or is_real(ordered[i].value())
-  } by {
-    prove scale.common([size.value(), order.tolerance]) > 0
-  }
-
-  orders.spaced_sizes_do(order, numbers, values(ordered))
 }
 
 fn twice(number: Fraction) -> Fraction { number.add(number) }
