@@ -392,16 +392,11 @@ pub fn no_fewer_sizes_would_do(
   chart = ShimChart.to_order(
     known, target, gauge_error, tolerance, max_sizes,
   ) catch TooManySizes(e) {
-    proof orders.more_sizes_span_too(
-      order.nominal(),
-      order.step(),
-      others.size,
-      e.needed.value() - 1,
-    )
+    proof orders.needed_is_the_least(order, e.needed.value(), others.size)
     return e.needed.to_int() is some(needed) and min(max_sizes, 100_000) < needed <= others.size
   }
 
-  proof orders.more_sizes_span_too(order.nominal(), order.step(), others.size, chart.rows.size - 1)
+  proof orders.needed_is_the_least(order, chart.rows.size, others.size)
   chart.rows.size <= others.size
 }
 
@@ -443,15 +438,11 @@ pub fn the_sizes_needed_are_enough(
     needed = e.needed.to_int() else return true
     chart = ShimChart.to_order(known, target, gauge_error, tolerance, needed) catch again {
       TooManySizes(more) = again else return false
-      proof {
-        orders.more_sizes_span_too(order.nominal(), order.step(), needed, more.needed.value() - 1)
-        orders.more_sizes_span_too(order.nominal(), order.step(), more.needed.value(), needed - 1)
-      }
-
+      proof orders.one_number_is_needed(order, needed, more.needed.value())
       return needed > 100_000 and more.needed.to_int() == needed
     }
 
-    proof orders.more_sizes_span_too(order.nominal(), order.step(), chart.rows.size, needed - 1)
+    proof orders.needed_is_the_least(order, needed, chart.rows.size)
     return chart.rows.size == needed
   }
 

@@ -57,6 +57,7 @@ pub spec fn can_span(nominal: Ends, step: Rational, count: Int) -> Bool {
 // Whether `count` sizes will do. `fewer_sizes_fail` and `spaced_sizes_do` show that this is exact.
 pub spec fn Order.is_enough(self, count: Int) -> Bool { can_span(@nominal(), @step(), count) }
 
+// Whether `count` is the fewest sizes that will do, as `needed_is_the_least` shows.
 pub spec fn Order.needs(self, count: Int) -> Bool {
   @is_enough(count) and not @is_enough(count - 1)
 }

@@ -108,7 +108,7 @@ proof fn sizes_take_turns(order: Order, size: Rational, reading: Rational) {
 
   factor = order.scale_with([size, reading])
   thinner = size.add(order.step().neg())
-  scaled_order(order, factor)
+  scaled_step_and_nominal(order, factor)
   prove clears(factor, size) and clears(factor, reading) and clears(factor, thinner)
   unfold order.shim_of(size)
   unfold order.shim_of(thinner)

@@ -9,17 +9,34 @@ import ./rational { Rational }
 import ./scale { clears, scaled }
 import ./shims
 
-pub proof fn more_sizes_span_too(nominal: Ends, step: Rational, count: Int, more: Int) {
+// The number that an order needs is the least that's enough.
+pub proof fn needed_is_the_least(order: Order, needed: Int, count: Int) {
+  claim if order.needs(needed) and order.is_enough(count) { needed <= count }
+
+  more_sizes_span_too(order.nominal(), order.step(), count, needed - 1)
+}
+
+pub proof fn one_number_is_needed(order: Order, needed: Int, other: Int) {
+  claim if order.needs(needed) and order.needs(other) { needed == other }
+
+  needed_is_the_least(order, needed, other)
+  needed_is_the_least(order, other, needed)
+}
+
+proof fn more_sizes_span_too(nominal: Ends, step: Rational, count: Int, more: Int) {
   claim if can_span(nominal, step, count) and count <= more { can_span(nominal, step, more) }
 
   rational.scaled_order(step, rational.whole(count - 1), rational.whole(more - 1))
 }
 
+// The highest reading that the lowest stack can give.
+spec fn Order.first_mark(self) -> Rational { @job.known.start.add(@job.gauge_error) }
+
 // The highest reading that `count` shims can get to from the lowest, unless they get to the end.
 spec fn Order.mark(self, count: Int) -> Rational {
   opaque
 
-  @job.known.start.add(@job.gauge_error).add(@step().mul(rational.whole(count)))
+  @first_mark().add(@step().mul(rational.whole(count)))
 }
 
 proof fn scaled_mark(order: Order, count: Int, factor: Int) {
@@ -30,7 +47,7 @@ proof fn scaled_mark(order: Order, count: Int, factor: Int) {
   claim clears(factor, order.mark(count))
   claim scaled(order.mark(count), factor) == first + scaled(order.step(), factor) * count
 
-  scaled_order(order, factor)
+  scaled_step_and_nominal(order, factor)
   scale.scaled_multiple(order.step(), count, factor)
   unfold order.mark(count)
 }
@@ -48,7 +65,7 @@ proof fn marks_rise(order: Order, count: Int) {
   claim order.is_enough(count) or order.falls_short(count)
 
   factor = order.scale_with([])
-  scaled_order(order, factor)
+  scaled_step_and_nominal(order, factor)
   scaled_mark(order, count - 1, factor)
   scaled_mark(order, count, factor)
   scale.scaled_multiple(order.step(), count - 1, factor)
@@ -69,7 +86,7 @@ proof fn a_shim_gains_one_step(order: Order, shim: Ends, count: Int) {
   claim if reach.start.is_at_most(order.mark(count - 1)) { reach.end.is_at_most(order.mark(count)) }
 
   factor = order.scale_with([shim.start])
-  scaled_order(order, factor)
+  scaled_step_and_nominal(order, factor)
   scaled_reach(order, shim, factor)
   scaled_mark(order, count - 1, factor)
   scaled_mark(order, count, factor)
@@ -97,19 +114,28 @@ proof fn each_mark_takes_a_shim(order: Order, stock: [Ends], count: Int) {
   covers.each_step_takes_a_range(reaches, order.job.readings(), step)
 }
 
-// With a negative step, a shim that suits one particular reading suits every stack.
-proof fn no_step_leaves_one_size(order: Order, shim: Ends) {
-  spec reading = order.job.known.start.add(order.job.gauge_error)
-
+proof fn allowed_shims_run_forward(order: Order, shim: Ends) {
   require order.is_valid(), order.allows(shim)
+  claim shim.is_forward()
 
-  claim shim.is_forward() and order.job.readings().has(reading)
-  claim if order.step().sign() < 0 and order.job.reach(shim).has(reading) {
-    order.nominal().is_forward()
-  }
+  prove order.scale_with([shim.start]) > 0
+}
+
+proof fn first_mark_is_a_reading(order: Order) {
+  require order.is_valid()
+  claim order.job.readings().has(order.first_mark())
+
+  prove order.scale_with([]) > 0
+}
+
+// With a negative step, a shim that suits the first mark suits every stack.
+proof fn no_step_leaves_one_size(order: Order, shim: Ends) {
+  require order.is_valid(), order.allows(shim), order.step().sign() < 0
+  require order.job.reach(shim).has(order.first_mark())
+  claim order.nominal().is_forward()
 
   factor = order.scale_with([shim.start])
-  scaled_order(order, factor)
+  scaled_step_and_nominal(order, factor)
   scaled_reach(order, shim, factor)
 }
 
@@ -119,9 +145,9 @@ pub proof fn fewer_sizes_fail(order: Order, stock: [Ends]) {
   claim order.is_enough(stock.size)
 
   (job, count) = (order.job, stock.size)
-  (reaches, reading) = (job.reaches(stock), job.known.start.add(job.gauge_error))
-  no_step_leaves_one_size(order, order.shim_of(reading))
-  prove every shim in stock { shim.is_forward() } by { no_step_leaves_one_size(order, shim) }
+  (reaches, reading) = (job.reaches(stock), order.first_mark())
+  first_mark_is_a_reading(order)
+  prove every shim in stock { shim.is_forward() } by { allowed_shims_run_forward(order, shim) }
   shims.usable_shims_cover(job, stock)
 
   // Some shim suits this reading, so there's at least one.
@@ -153,9 +179,9 @@ pub proof fn real_shims_need_room(order: Order, stock: [Ends]) {
   // That shim's size is above the tolerance, since it's real, and is at most the end of `nominal`.
   prove any shim in stock { job.suits(shim, highest) }
   if stock.find_where(shim => job.suits(shim, highest)) is some(at) {
-    no_step_leaves_one_size(order, stock[at])
+    allowed_shims_run_forward(order, stock[at])
     factor = order.scale_with([stock[at].start])
-    scaled_order(order, factor)
+    scaled_step_and_nominal(order, factor)
     scaled_reach(order, stock[at], factor)
   }
 }

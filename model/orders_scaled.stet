@@ -29,7 +29,7 @@ spec fn Order.scale_with(self, more: [Rational]) -> Int {
 }
 
 // Gives the step and the ends of `nominal` as whole numbers.
-proof fn scaled_order(order: Order, factor: Int) {
+proof fn scaled_step_and_nominal(order: Order, factor: Int) {
   spec job = order.job
   spec t = scaled(order.tolerance, factor)
   spec top = scaled(job.target.end, factor)

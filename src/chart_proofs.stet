@@ -64,5 +64,5 @@ proof fn ShimChart.uses_every_size(self, order: Order, ordered: List<Interval>) 
   used = @rows.map(row => row.shim)
   @shows_the_stock_will_do(used)
   orders.fewer_sizes_fail(order, values(used))
-  orders.more_sizes_span_too(order.nominal(), order.step(), @rows.size, ordered.size - 1)
+  orders.needed_is_the_least(order, ordered.size, @rows.size)
 }
