@@ -128,9 +128,9 @@ fn chart_shims(assembly: Assembly, stock: [Interval]) -> ShimChart fails Gaps {
   reaches = stock.map(shim => assembly.reach(shim))
   prove values(reaches) == job.reaches(values(stock))
   proof shims.usable_shims_cover(job, values(stock))
-  choices = cover.cover(assembly.readings(), reaches)
-  rows = choices.map(choice => ShimRow { readings: choice.readings, shim: stock[choice.position] })
-  prove rows.map(row => row.readings.value()) == cover.ranges(choices)
+  chosen = cover.cover(assembly.readings(), reaches)
+  rows = chosen.map(row => ShimRow { readings: row.readings, shim: stock[row.position] })
+  prove rows.map(row => row.readings.value()) == cover.pieces(chosen)
   chart = ShimChart { assembly, rows }
   proof chart.shows_the_stock_will_do(stock)
   proof chart.takes_the_longest_steps(stock)

@@ -19,12 +19,14 @@ Gaps is Shown {
   }
 }
 
-// Some readings, and the position in the stock of a shim that suits them.
-pub data Choice { readings: Interval, position: Size }
+// A shim's whole reach, which is all the readings that it suits, and its position in the stock.
+data Candidate { reach: Interval, position: Size }
 
-spec fn Choice.range(self) -> Ends { @readings.value() }
+// A finished row: its readings, and the position in the stock of the shim to use for them.
+pub data Row { readings: Interval, position: Size }
 
-pub spec fn ranges(choices: [Choice]) -> [Ends] { choices.map(choice => choice.readings.value()) }
+// The rows' readings, which are the pieces that the possible readings are split into.
+pub spec fn pieces(rows: [Row]) -> [Ends] { rows.map(row => row.readings.value()) }
 
 fn is_below(a: Fraction, b: Fraction) -> Bool {
   claim result == not b.value().is_at_most(a.value())
@@ -33,19 +35,18 @@ fn is_below(a: Fraction, b: Fraction) -> Bool {
 }
 
 // Splits the readings among the fewest shims, lowest first.
-pub fn cover(readings: Interval, reaches: [Interval]) -> List<Choice> fails Gaps {
+pub fn cover(readings: Interval, reaches: [Interval]) -> List<Row> fails Gaps {
   spec all_reaches = values(reaches)
   proved require readings.value().is_forward()
   proved require every reach in reaches { readings.value().includes(reach.value()) }
   claim if fails { not covers(all_reaches, readings.value()) }
   claim if succeeds {
-    covers.are_longest_steps(ranges(result), all_reaches, readings.value())
+    covers.are_longest_steps(pieces(result), all_reaches, readings.value())
   }
 
   claim if succeeds {
-    every choice in result {
-      choice.position < reaches.size
-        and reaches[choice.position].value().includes(choice.readings.value())
+    every row in result {
+      row.position < reaches.size and reaches[row.position].value().includes(row.readings.value())
     }
   }
 
@@ -55,34 +56,34 @@ pub fn cover(readings: Interval, reaches: [Interval]) -> List<Choice> fails Gaps
 
   gaps = find_gaps(readings, candidates)
   if not gaps.is_empty() { fail Gaps { gaps } }
-  chosen = choose(readings, candidates)
-  proof unfold ends.lead(readings.start.value(), ranges(chosen), readings.end.value())
-  prove every i in 0..chosen.size { ranges(chosen)[i].is_forward() }
-  prove every choice in chosen { covers.stop_by(all_reaches, choice.range()) } by {
-    longest_of_all(choice, candidates, reaches)
+  rows = choose_rows(readings, candidates)
+  proof unfold ends.lead(readings.start.value(), pieces(rows), readings.end.value())
+  prove every i in 0..rows.size { pieces(rows)[i].is_forward() }
+  prove every row in rows { covers.stop_by(all_reaches, row.piece()) } by {
+    longest_of_all(row, candidates, reaches)
   }
 
-  chosen
+  rows
 }
 
-// Returns the whole reach of each shim that suits any reading, in order of their starts.
-fn candidates_by_start(reaches: [Interval]) -> List<Choice> {
-  claim every candidate in result { candidate.is_from(reaches) }
+// Returns a candidate for each shim that suits any reading, in order of their starts.
+fn candidates_by_start(reaches: [Interval]) -> List<Candidate> {
+  claim every candidate in result { candidate.matches(reaches) }
   claim has_all_of(result, reaches) and is_by_start(result)
 
-  var candidates = List<Choice>()
+  var candidates = List<Candidate>()
   for position, reach in reaches {
-    invariant every candidate in candidates { candidate.is_from(reaches) }
+    invariant every candidate in candidates { candidate.matches(reaches) }
     invariant has_all_of(candidates, reaches[..position])
 
-    if not reach.is_reversed() { candidates.push(Choice { readings: reach, position }) }
+    if not reach.is_reversed() { candidates.push(Candidate { reach, position }) }
   }
 
-  candidates.sort_with((a, b) => is_below(a.readings.start, b.readings.start))
+  candidates.sort_with((a, b) => is_below(a.reach.start, b.reach.start))
 
   // A proof can't follow a sort through comparisons of big numbers, so the order is checked.
   for at in 1..candidates.size {
-    if is_below(candidates[at].readings.start, candidates[at - 1].readings.start) {
+    if is_below(candidates[at].reach.start, candidates[at - 1].reach.start) {
       panic("they were just sorted")
     }
   }
@@ -90,11 +91,11 @@ fn candidates_by_start(reaches: [Interval]) -> List<Choice> {
   candidates
 }
 
-fn find_gaps(readings: Interval, candidates: [Choice]) -> List<Interval> {
-  spec is_covered = covers(ranges(candidates), readings.value())
+fn find_gaps(readings: Interval, candidates: [Candidate]) -> List<Interval> {
+  spec is_covered = covers(reaches_of(candidates), readings.value())
   proved require is_by_start(candidates)
   proved require every candidate in candidates {
-    candidate.range().start.is_at_most(readings.end.value())
+    candidate.reach.value().start.is_at_most(readings.end.value())
   }
 
   claim if is_covered { result.is_empty() }
@@ -111,7 +112,7 @@ fn find_gaps(readings: Interval, candidates: [Choice]) -> List<Interval> {
     // A gap is only reported if some reading really has no shim.
     invariant if is_covered { gaps.is_empty() }
 
-    reach = candidate.readings
+    reach = candidate.reach
     proof a_jump_leaves_a_gap(readings.value(), candidates, at, reach.start.value())
     if is_below(reached, reach.start) { gaps.push(Interval(reached, reach.start)) }
     reached = reached.max(reach.end)
@@ -123,59 +124,59 @@ fn find_gaps(readings: Interval, candidates: [Choice]) -> List<Interval> {
 }
 
 // Whether this shim suits a higher reading than the other, or ties and is earlier in the stock.
-fn Choice.beats(self, other: Choice) -> Bool {
+fn Candidate.beats(self, other: Candidate) -> Bool {
   claim if result {
-    other.range().end.is_at_most(@range().end)
+    other.reach.value().end.is_at_most(@reach.value().end)
   } else {
-    @range().end.is_at_most(other.range().end)
+    @reach.value().end.is_at_most(other.reach.value().end)
   }
 
-  if @readings.end == other.readings.end { return @position < other.position }
-  is_below(other.readings.end, @readings.end)
+  if @reach.end == other.reach.end { return @position < other.position }
+  is_below(other.reach.end, @reach.end)
 }
 
 // Returns the row that a candidate makes, if it's used from `start` to the end of its reach.
-fn Choice.from(self, start: Fraction) -> Choice {
-  Choice { readings: Interval(start, @readings.end), position: @position }
+fn Candidate.row_from(self, start: Fraction) -> Row {
+  Row { readings: Interval(start, @reach.end), position: @position }
 }
 
 // The candidates leave no gaps, so one pass over them finds every row.
-fn choose(readings: Interval, candidates: [Choice]) -> List<Choice> {
+fn choose_rows(readings: Interval, candidates: [Candidate]) -> List<Row> {
   spec all = readings.value()
   proved require candidates.size > 0
   proved require every candidate in candidates {
-    candidate.range().is_forward() and all.includes(candidate.range())
+    candidate.reach.value().is_forward() and all.includes(candidate.reach.value())
   }
 
   proved require are_linked(all, candidates), all.end.is_at_most(highest(all, candidates))
   proved require is_by_start(candidates)
-  claim all.is_split_into(ranges(result))
-  claim every choice in result { choice.is_longest_of(candidates) }
-  claim result.size == 1 or every choice in result { not all.end.is_at_most(choice.range().start) }
-  claim every choice in result { choice.is_part_of(candidates) }
+  claim all.is_split_into(pieces(result))
+  claim every row in result { row.is_longest_of(candidates) }
+  claim result.size == 1 or every row in result { not all.end.is_at_most(row.piece().start) }
+  claim every row in result { row.is_part_of(candidates) }
 
-  var chosen = List<Choice>(), start = readings.start, best = candidates[0]
+  var rows = List<Row>(), start = readings.start, best = candidates[0]
   for at, candidate in candidates {
-    invariant candidates.has(best) and best.range().has(start.value())
-    invariant highest(all, candidates[..at]).is_at_most(best.range().end)
-    invariant every choice in chosen { choice.is_longest_of(candidates) }
-    invariant chosen.is_empty() or not all.end.is_at_most(start.value())
-    invariant ends.lead(all.start, ranges(chosen), start.value())
+    invariant candidates.has(best) and best.reach.value().has(start.value())
+    invariant highest(all, candidates[..at]).is_at_most(best.reach.value().end)
+    invariant every row in rows { row.is_longest_of(candidates) }
+    invariant rows.is_empty() or not all.end.is_at_most(start.value())
+    invariant ends.lead(all.start, pieces(rows), start.value())
 
     // From here on, no candidate suits this row's start, so the best so far takes the row.
-    if is_below(start, candidate.readings.start) {
-      if readings.end.is_at_most(best.readings.end) { break }
-      proof adds_a_row(all.start, chosen, best, start, candidates)
-      prove best.from(start).is_longest_of(candidates)
-      chosen.push(best.from(start))
-      start = best.readings.end
+    if is_below(start, candidate.reach.start) {
+      if readings.end.is_at_most(best.reach.end) { break }
+      proof adds_a_row(all.start, rows, best, start, candidates)
+      prove best.row_from(start).is_longest_of(candidates)
+      rows.push(best.row_from(start))
+      start = best.reach.end
     }
 
     if candidate.beats(best) { best = candidate }
   }
 
-  prove best.range().end == all.end
-  proof adds_a_row(all.start, chosen, best, start, candidates)
-  chosen.push(best.from(start))
-  chosen
+  prove best.reach.value().end == all.end
+  proof adds_a_row(all.start, rows, best, start, candidates)
+  rows.push(best.row_from(start))
+  rows
 }

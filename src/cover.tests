@@ -1,8 +1,6 @@
 fn span(start: Int, end: Int) -> Interval { Interval.from_ints(start, end) }
 
-fn choice(start: Int, end: Int, position: Size) -> Choice {
-  Choice { readings: span(start, end), position }
-}
+fn row(start: Int, end: Int, position: Size) -> Row { Row { readings: span(start, end), position } }
 
 fn outcome(readings: Interval, reaches: [Interval]) -> Text {
   "{cover(readings, reaches)}" catch e { "{e}" }
@@ -10,12 +8,12 @@ fn outcome(readings: Interval, reaches: [Interval]) -> Text {
 
 test "each row takes the reach that goes highest, and a reversed one is ignored" {
   reaches = [span(5, 9), span(0, 2), span(9, 0), span(1, 3), span(0, 4), span(4, 6)]
-  expect cover(span(0, 9), reaches) == [choice(0, 4, 4), choice(4, 6, 5), choice(6, 9, 0)]
+  expect cover(span(0, 9), reaches) == [row(0, 4, 4), row(4, 6, 5), row(6, 9, 0)]
 }
 
 test "a tie goes to the earliest reach that has the row's start, wherever it starts" {
   expect cover(span(0, 9), [span(6, 9), span(5, 9), span(1, 9), span(0, 5), span(0, 5)])
-    == [choice(0, 5, 3), choice(5, 9, 1)]
+    == [row(0, 5, 3), row(5, 9, 1)]
 }
 
 test "every gap is reported, and a reach of one reading splits a gap in two" {
@@ -26,6 +24,6 @@ test "every gap is reported, and a reach of one reading splits a gap in two" {
 }
 
 test "a single possible reading has one row, or else one gap" {
-  expect cover(span(3, 3), [span(4, 3), span(3, 3), span(3, 3)]) == [choice(3, 3, 1)]
+  expect cover(span(3, 3), [span(4, 3), span(3, 3), span(3, 3)]) == [row(3, 3, 1)]
   expect outcome(span(3, 3), [span(4, 3)]) == "no shim suits the readings from 3 to 3"
 }
