@@ -1,4 +1,5 @@
 // Covering an interval with some ranges, and how many that takes. None of this is compiled.
+// For a chart, the ranges are its shims' reaches, and the pieces are its rows' readings.
 
 import ./ends { Ends }
 import ./rational { Rational }
@@ -21,10 +22,10 @@ pub proof fn pieces_cover(whole: Ends, pieces: [Ends], number: Rational) {
   ends.first_piece_with(whole, pieces, number, at)
 }
 
-// Whether no range that starts by the step's start goes past the step's end.
-pub spec fn stop_by(ranges: [Ends], step: Ends) -> Bool {
+// Whether no range that starts by the piece's start goes past the piece's end.
+pub spec fn stop_by(ranges: [Ends], piece: Ends) -> Bool {
   every range in ranges {
-    if range.start.is_at_most(step.start) { range.end.is_at_most(step.end) }
+    if range.start.is_at_most(piece.start) { range.end.is_at_most(piece.end) }
   }
 }
 
@@ -51,39 +52,39 @@ pub spec fn ended_by(ranges: [Ends], number: Rational) -> Int {
   ranges.count(range => range.end.is_at_most(number))
 }
 
-// Some range has to go on from the step's start, and it ends within the step.
-pub proof fn each_step_takes_a_range(ranges: [Ends], whole: Ends, step: Ends) {
-  require covers(ranges, whole), stop_by(ranges, step)
-  require whole.start.is_at_most(step.start), not whole.end.is_at_most(step.start)
-  claim not step.end.is_at_most(step.start)
-  claim ended_by(ranges, step.start) < ended_by(ranges, step.end)
+// Some range has to go on from the piece's start, and it ends within the piece.
+pub proof fn each_piece_takes_a_range(ranges: [Ends], whole: Ends, piece: Ends) {
+  require covers(ranges, whole), stop_by(ranges, piece)
+  require whole.start.is_at_most(piece.start), not whole.end.is_at_most(piece.start)
+  claim not piece.end.is_at_most(piece.start)
+  claim ended_by(ranges, piece.start) < ended_by(ranges, piece.end)
 
-  above = just_above(step.start, whole.end, ranges)
+  above = just_above(piece.start, whole.end, ranges)
   prove any range in ranges { range.has(above) }
 }
 
-// Whether the steps split the interval, none is wasted, and no range would have gone further.
-pub spec fn are_longest_steps(steps: [Ends], ranges: [Ends], whole: Ends) -> Bool {
-  whole.is_split_into(steps)
-    and (every step in steps { stop_by(ranges, step) })
-    and (steps.size == 1 or every step in steps { not whole.end.is_at_most(step.start) })
+// Whether the pieces split the interval, none is wasted, and no range would have gone further.
+pub spec fn are_longest_pieces(pieces: [Ends], ranges: [Ends], whole: Ends) -> Bool {
+  whole.is_split_into(pieces)
+    and (every piece in pieces { stop_by(ranges, piece) })
+    and (pieces.size == 1 or every piece in pieces { not whole.end.is_at_most(piece.start) })
 }
 
-proof fn first_steps_take_ranges(steps: [Ends], ranges: [Ends], whole: Ends, last: Int) {
-  require covers(ranges, whole), are_longest_steps(steps, ranges, whole)
-  require steps.size > 1, 0 <= last < steps.size
-  claim whole.start.is_at_most(steps[last].end) and ended_by(ranges, steps[last].end) > last
+proof fn first_pieces_take_ranges(pieces: [Ends], ranges: [Ends], whole: Ends, last: Int) {
+  require covers(ranges, whole), are_longest_pieces(pieces, ranges, whole)
+  require pieces.size > 1, 0 <= last < pieces.size
+  claim whole.start.is_at_most(pieces[last].end) and ended_by(ranges, pieces[last].end) > last
 
-  unfold ends.lead(whole.start, steps, whole.end)
-  if last > 0 { first_steps_take_ranges(steps, ranges, whole, last - 1) }
-  each_step_takes_a_range(ranges, whole, steps[last])
+  unfold ends.lead(whole.start, pieces, whole.end)
+  if last > 0 { first_pieces_take_ranges(pieces, ranges, whole, last - 1) }
+  each_piece_takes_a_range(ranges, whole, pieces[last])
 }
 
-pub proof fn longest_steps_are_fewest(steps: [Ends], ranges: [Ends], whole: Ends) {
-  require whole.is_forward(), covers(ranges, whole), are_longest_steps(steps, ranges, whole)
-  claim steps.size <= ranges.size
+pub proof fn longest_pieces_are_fewest(pieces: [Ends], ranges: [Ends], whole: Ends) {
+  require whole.is_forward(), covers(ranges, whole), are_longest_pieces(pieces, ranges, whole)
+  claim pieces.size <= ranges.size
 
-  if steps.size > 1 {
-    first_steps_take_ranges(steps, ranges, whole, steps.size - 1)
+  if pieces.size > 1 {
+    first_pieces_take_ranges(pieces, ranges, whole, pieces.size - 1)
   }
 }

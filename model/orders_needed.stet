@@ -104,14 +104,14 @@ proof fn each_mark_takes_a_shim(order: Order, stock: [Ends], count: Int) {
 
   marks_rise(order, count)
   if count > 1 { each_mark_takes_a_shim(order, stock, count - 1) }
-  step = Ends { start: order.mark(count - 1), end: order.mark(count) }
+  piece = Ends { start: order.mark(count - 1), end: order.mark(count) }
   prove every i in 0..stock.size {
-    if reaches[i].start.is_at_most(step.start) { reaches[i].end.is_at_most(step.end) }
+    if reaches[i].start.is_at_most(piece.start) { reaches[i].end.is_at_most(piece.end) }
   } by {
     a_shim_gains_one_step(order, stock[i], count)
   }
 
-  covers.each_step_takes_a_range(reaches, order.job.readings(), step)
+  covers.each_piece_takes_a_range(reaches, order.job.readings(), piece)
 }
 
 proof fn allowed_shims_run_forward(order: Order, shim: Ends) {
@@ -163,7 +163,7 @@ pub proof fn fewer_sizes_fail(order: Order, stock: [Ends]) {
       // Every shim is used up before the last readings, which would take one more.
       each_mark_takes_a_shim(order, stock, count)
       rest = Ends { start: order.mark(count), end: job.readings().end }
-      covers.each_step_takes_a_range(reaches, job.readings(), rest)
+      covers.each_piece_takes_a_range(reaches, job.readings(), rest)
     }
   }
 }

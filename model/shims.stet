@@ -147,18 +147,18 @@ pub proof fn usable_shims_cover(job: Job, shims: [Ends]) {
   unfold covers(job.reaches(shims), job.readings())
 }
 
-// No part of a stock can do with fewer shims than the longest steps through it take.
-pub proof fn no_fewer_would_do(job: Job, stock: [Ends], steps: [Ends], others: [Ends]) {
+// No part of a stock can do with fewer shims than there are pieces, if each is the longest.
+pub proof fn no_fewer_would_do(job: Job, stock: [Ends], pieces: [Ends], others: [Ends]) {
   require job.is_valid(), every shim in stock { shim.is_forward() }
-  require covers.are_longest_steps(steps, job.reaches(stock), job.readings())
+  require covers.are_longest_pieces(pieces, job.reaches(stock), job.readings())
   claim if (every shim in others { stock.has(shim) }) and job.can_use(others) {
-    steps.size <= others.size
+    pieces.size <= others.size
   }
 
   if (every shim in others { stock.has(shim) }) and job.can_use(others) {
     readings_run_forward(job)
     usable_shims_cover(job, others)
     prove every reach in job.reaches(others) { job.reaches(stock).has(reach) }
-    covers.longest_steps_are_fewest(steps, job.reaches(others), job.readings())
+    covers.longest_pieces_are_fewest(pieces, job.reaches(others), job.readings())
   }
 }

@@ -20,10 +20,18 @@ ShimRow is Shown {
   fn text(self) -> Text { "{@readings.start} to {@readings.end}: use {@shim}" }
 }
 
+// The rows' readings, which are the pieces that the possible readings are split into.
+spec fn pieces_of(rows: [ShimRow]) -> [Ends] {
+  // This lets a proof carry a fact about a piece over to its row.
+  claim result.size == rows.size and every i, row in rows { result[i] == row.readings.value() }
+
+  rows.map(row => row.readings.value())
+}
+
 // The rows run from the lowest possible reading to the highest, and each starts where the last
 // ended.
 pub type ShimChart { assembly: Assembly, pub readonly rows: List<ShimRow> }
-  claim @job().readings().is_split_into(@rows.map(row => row.readings.value()))
+  claim @job().readings().is_split_into(pieces_of(@rows))
   claim every row in @rows {
     row.shim.value().is_forward() and @job().reach(row.shim.value()).includes(row.readings.value())
   }
@@ -130,10 +138,10 @@ fn chart_shims(assembly: Assembly, stock: [Interval]) -> ShimChart fails Gaps {
   proof shims.usable_shims_cover(job, values(stock))
   chosen = cover.cover(assembly.readings(), reaches)
   rows = chosen.map(row => ShimRow { readings: row.readings, shim: stock[row.position] })
-  prove rows.map(row => row.readings.value()) == cover.pieces(chosen)
+  prove pieces_of(rows) == cover.pieces_of(chosen)
   chart = ShimChart { assembly, rows }
   proof chart.shows_the_stock_will_do(stock)
-  proof chart.takes_the_longest_steps(stock)
+  proof chart.takes_the_longest_pieces(stock)
   chart
 }
 
@@ -178,7 +186,7 @@ pub fn ShimChart.fit(self, reading: Fraction) -> Fit fails OutsideChart {
 // Returns the position of the first row that has a reading. It's a binary search, written out since
 // a proof can't follow `partition_point` through comparisons of big numbers.
 fn ShimChart.find_row(self, reading: Fraction) -> Size {
-  spec pieces = @rows.map(row => row.readings.value())
+  spec pieces = pieces_of(@rows)
   proved require @job().readings().has(reading.value())
   claim result < @rows.size and @rows[result].readings.value().has(reading.value())
   claim every row in @rows[..result] { not row.readings.value().has(reading.value()) }

@@ -9,8 +9,6 @@ import ../model/rational { Rational }
 import ../model/shims
 import ./interval { Interval, values }
 
-spec fn ShimChart.steps(self) -> [Ends] { @rows.map(row => row.readings.value()) }
-
 proof fn ShimChart.shows_the_stock_will_do(self, stock: [Interval]) {
   require every row in @rows { stock.has(row.shim) }
   claim @job().can_use(values(stock))
@@ -28,17 +26,21 @@ proof fn ShimChart.has_a_shim_for(self, reading: Rational, stock: [Interval]) {
   require @job().readings().has(reading), every row in @rows { stock.has(row.shim) }
   claim any shim in values(stock) { @job().suits(shim, reading) }
 
-  covers.pieces_cover(@job().readings(), @steps(), reading)
-  if @steps().find_where(step => step.has(reading)) is some(at) {
+  covers.pieces_cover(@job().readings(), pieces_of(@rows), reading)
+  if pieces_of(@rows).find_where(piece => piece.has(reading)) is some(at) {
     prove @job().suits(@rows[at].shim.value(), reading)
     prove values(stock).has(@rows[at].shim.value())
   }
 }
 
-proof fn ShimChart.takes_the_longest_steps(self, stock: [Interval]) {
+proof fn ShimChart.takes_the_longest_pieces(self, stock: [Interval]) {
   require every row in @rows { stock.has(row.shim) }
   require every shim in stock { shim.value().is_forward() }
-  require covers.are_longest_steps(@steps(), @job().reaches(values(stock)), @job().readings())
+  require covers.are_longest_pieces(
+    pieces_of(@rows),
+    @job().reaches(values(stock)),
+    @job().readings(),
+  )
   claim @is_fewest_of(stock)
 
   prove every others: List<Interval> {
@@ -46,7 +48,7 @@ proof fn ShimChart.takes_the_longest_steps(self, stock: [Interval]) {
       @rows.size <= others.size
     }
   } by {
-    shims.no_fewer_would_do(@job(), values(stock), @steps(), values(others))
+    shims.no_fewer_would_do(@job(), values(stock), pieces_of(@rows), values(others))
   }
 
   unfold @is_fewest_of(stock)

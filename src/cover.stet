@@ -26,7 +26,7 @@ data Candidate { reach: Interval, position: Size }
 pub data Row { readings: Interval, position: Size }
 
 // The rows' readings, which are the pieces that the possible readings are split into.
-pub spec fn pieces(rows: [Row]) -> [Ends] { rows.map(row => row.readings.value()) }
+pub spec fn pieces_of(rows: [Row]) -> [Ends] { rows.map(row => row.readings.value()) }
 
 fn is_below(a: Fraction, b: Fraction) -> Bool {
   claim result == not b.value().is_at_most(a.value())
@@ -41,7 +41,7 @@ pub fn cover(readings: Interval, reaches: [Interval]) -> List<Row> fails Gaps {
   proved require every reach in reaches { readings.value().includes(reach.value()) }
   claim if fails { not covers(all_reaches, readings.value()) }
   claim if succeeds {
-    covers.are_longest_steps(pieces(result), all_reaches, readings.value())
+    covers.are_longest_pieces(pieces_of(result), all_reaches, readings.value())
   }
 
   claim if succeeds {
@@ -57,8 +57,8 @@ pub fn cover(readings: Interval, reaches: [Interval]) -> List<Row> fails Gaps {
   gaps = find_gaps(readings, candidates)
   if not gaps.is_empty() { fail Gaps { gaps } }
   rows = choose_rows(readings, candidates)
-  proof unfold ends.lead(readings.start.value(), pieces(rows), readings.end.value())
-  prove every i in 0..rows.size { pieces(rows)[i].is_forward() }
+  proof unfold ends.lead(readings.start.value(), pieces_of(rows), readings.end.value())
+  prove every i in 0..rows.size { pieces_of(rows)[i].is_forward() }
   prove every row in rows { covers.stop_by(all_reaches, row.piece()) } by {
     longest_of_all(row, candidates, reaches)
   }
@@ -150,7 +150,7 @@ fn choose_rows(readings: Interval, candidates: [Candidate]) -> List<Row> {
 
   proved require are_linked(all, candidates), all.end.is_at_most(highest(all, candidates))
   proved require is_by_start(candidates)
-  claim all.is_split_into(pieces(result))
+  claim all.is_split_into(pieces_of(result))
   claim every row in result { row.is_longest_of(candidates) }
   claim result.size == 1 or every row in result { not all.end.is_at_most(row.piece().start) }
   claim every row in result { row.is_part_of(candidates) }
@@ -161,7 +161,7 @@ fn choose_rows(readings: Interval, candidates: [Candidate]) -> List<Row> {
     invariant highest(all, candidates[..at]).is_at_most(best.reach.value().end)
     invariant every row in rows { row.is_longest_of(candidates) }
     invariant rows.is_empty() or not all.end.is_at_most(start.value())
-    invariant ends.lead(all.start, pieces(rows), start.value())
+    invariant ends.lead(all.start, pieces_of(rows), start.value())
 
     // From here on, no candidate suits this row's start, so the best so far takes the row.
     if is_below(start, candidate.reach.start) {

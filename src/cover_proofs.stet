@@ -114,9 +114,9 @@ proof fn adds_a_row(
   candidates: [Candidate],
 ) {
   require candidates.has(best), best.reach.value().has(start.value())
-  require ends.lead(lowest, pieces(rows), start.value())
+  require ends.lead(lowest, pieces_of(rows), start.value())
   claim best.row_from(start).is_part_of(candidates)
-  claim ends.lead(lowest, pieces(rows + [best.row_from(start)]), best.reach.value().end)
+  claim ends.lead(lowest, pieces_of(rows + [best.row_from(start)]), best.reach.value().end)
 
-  ends.one_more_piece(lowest, pieces(rows), best.row_from(start).piece())
+  ends.one_more_piece(lowest, pieces_of(rows), best.row_from(start).piece())
 }
