@@ -1,5 +1,5 @@
 import big { Integer }
-import ./src/samples { Sample, small_intervals }
+import ./src/samples { Sample, small_forward_intervals }
 
 test "what's left of a tolerance is an allowance" {
   solution = solve_sum(Interval.parse("30 ± 0.3"), Interval.parse("50 ± 0.5"))
@@ -112,7 +112,7 @@ fn Operation.undo(self, total: Fraction, part: Fraction) -> Fraction {
 
 test "an allowance has just the parts that always fit, and an adjustment has a setting that fits" {
   operation = each(Operation.all)
-  forward = small_intervals(3).filter(range => not range.is_reversed())
+  forward = small_forward_intervals(3)
   known = each(forward)
   if operation is :product and known.touches(Fraction.from_int(0)) { return }
 

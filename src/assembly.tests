@@ -1,4 +1,4 @@
-import ./samples { small_intervals }
+import ./samples { small_forward_intervals }
 
 fn assembly(known: Str, target: Str, gauge_error: Str) -> Assembly {
   Assembly(Interval.parse(known), Interval.parse(target), Fraction.parse(gauge_error))
@@ -19,7 +19,7 @@ test "a reversed interval or a negative error is refused, and the first of them 
 }
 
 test "a shim's reach is just the readings at which every stack and thickness meets the target" {
-  forward = small_intervals(2).filter(range => not range.is_reversed())
+  forward = small_forward_intervals(2)
   (known, error) = (each(forward), Fraction.from_int(each(0..=2)))
   halves = List.filled_by(21, i => i - 10).filter_map(count => Fraction.from_ratio(count, 2))
 

@@ -1,4 +1,4 @@
-fn span(start: Int, end: Int) -> Interval { Interval.from_ints(start, end) }
+import ./samples { span }
 
 fn row(start: Int, end: Int, position: Size) -> Row { Row { readings: span(start, end), position } }
 

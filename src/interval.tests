@@ -1,6 +1,4 @@
-import ./samples { Sample, sequences, small_intervals }
-
-fn span(start: Int, end: Int) -> Interval { Interval.from_ints(start, end) }
+import ./samples { Sample, sequences, small_intervals, span }
 
 test "flipping reverses an interval, unless it's a point" {
   expect span(1, 2).flip() == span(2, 1) and span(2, 1).flip() == span(1, 2)

@@ -4,6 +4,8 @@ import big { Integer }
 import ./fraction { Fraction }
 import ./interval { Interval }
 
+pub fn span(start: Int, end: Int) -> Interval { Interval.from_ints(start, end) }
+
 // Every interval with whole ends from -reach to reach, which has each mix of signs and directions.
 pub fn small_intervals(reach: Int) -> List<Interval> {
   var intervals = List<Interval>()
@@ -12,6 +14,10 @@ pub fn small_intervals(reach: Int) -> List<Interval> {
   }
 
   intervals
+}
+
+pub fn small_forward_intervals(reach: Int) -> List<Interval> {
+  small_intervals(reach).filter(range => not range.is_reversed())
 }
 
 // Every sequence of up to `longest` of these pieces of text.

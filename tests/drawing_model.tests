@@ -1,8 +1,8 @@
-// Reads a drawing's text back as a supplier would, and checks it against the ticket's words and
+// Reads a drawing's text back as a supplier would, and checks it against the exact solution and
 // against real assemblies.
 
 import kaucher { Fraction, Interval, NoNumberFits, Solution, solve_product, solve_sum }
-import ../src/samples { Sample, small_intervals }
+import ../src/samples { Sample, small_forward_intervals }
 
 // Checks the words and the form of the numbers, and returns the numbers, or none for a refusal.
 fn read_back(solution: Solution, places: Int) -> Interval? {
@@ -38,8 +38,8 @@ test "each number is less than a unit from its end" (first: Sample, second: Samp
   }
 }
 
-// The ticket's rounding, by trying every number of tenths. It goes outward from zero, so a tie goes
-// to the number that's farther away.
+// Ordinary rounding, which a drawing agrees with only where that's safe. It tries every number of
+// tenths, going outward from zero, so a tie goes to the number that's farther from zero.
 fn nearest_tenth(number: Fraction) -> Fraction {
   distance = Fraction.parse("0.05")
   var nearest = Fraction.from_int(0)
@@ -65,12 +65,12 @@ test "an end is the nearest number, with a half away from zero, wherever that's 
 }
 
 test "a written allowance has just the gains that always fit, and an adjustment reaches enough" {
-  known = each(small_intervals(4).filter(range => not range.is_reversed()))
+  known = each(small_forward_intervals(4))
   if known.touches(Fraction.from_int(0)) { return }
   tenths = List.filled_by(61, i => i - 30).filter_map(top => Fraction.from_ratio(top, 10))
   extremes = [known.start, known.end]
 
-  for target in small_intervals(3).filter(range => not range.is_reversed()) {
+  for target in small_forward_intervals(3) {
     solution = solve_product(known, target)
     written = read_back(solution, 1)
 

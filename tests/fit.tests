@@ -2,13 +2,13 @@
 
 import kaucher { Fit, Fraction, Interval, OutsideChart, ShimChart }
 
-fn shaft_chart() -> ShimChart {
+fn chart_from_stock() -> ShimChart {
   stock = ["2.26", "2.19", "2.12", "2.05", "1.98"].map(size => Interval.parse("{size} ± 0.01"))
   known = Interval.parse("[47.71, 48.05]")
   ShimChart.from_stock(known, Interval.parse("50 ± 0.05"), Fraction.parse("0.005"), stock)
 }
 
-fn look_up(reading: Str) -> Fit { shaft_chart().fit(Fraction.parse(reading)) }
+fn look_up(reading: Str) -> Fit { chart_from_stock().fit(Fraction.parse(reading)) }
 
 fn fit(shim: Str, totals: Str) -> Fit {
   Fit { shim: Interval.parse(shim), totals: Interval.parse(totals) }

@@ -18,17 +18,17 @@ fn chart(
   )
 }
 
-fn shaft_chart(tolerance: Str, max_sizes: Int = 10) -> ShimChart {
+fn shaft_order(tolerance: Str, max_sizes: Int = 10) -> ShimChart {
   chart("[47.71, 48.05]", "50 ± 0.05", "0.005", tolerance, max_sizes)
 }
 
 fn sizes_needed(tolerance: Str, max_sizes: Int) -> Text? {
-  _ = shaft_chart(tolerance, max_sizes) catch TooManySizes(e) { return "{e.needed}" }
+  _ = shaft_order(tolerance, max_sizes) catch TooManySizes(e) { return "{e.needed}" }
   none
 }
 
 test "the fewest sizes are charted, however many more are accepted" {
-  expect "{shaft_chart("0.01", each(5, 10, Int.max_value()))}" == """
+  expect "{shaft_order("0.01", each(5, 10, Int.max_value()))}" == """
     47.705 to 47.775: use [2.25, 2.27]
     47.775 to 47.845: use [2.18, 2.2]
     47.845 to 47.915: use [2.11, 2.13]
@@ -43,13 +43,13 @@ test "if more sizes are needed than are accepted, the failure says how many" {
     == "1650000000000000000000000"
   expect sizes_needed("0.044{"9".repeat(6000)}", 10) == "165{"0".repeat(6000)}"
 
-  message = "{shaft_chart("0.01", 4)}" catch TooManySizes(e) { "{e}" }
+  message = "{shaft_order("0.01", 4)}" catch TooManySizes(e) { "{e}" }
   expect message == "the number of sizes needed is 5, but the most accepted is 4"
 }
 
 test "if the tolerances leave no step, no number of sizes would do" {
   (tolerance, step) = each(("0.045", "0"), ("0.05", "-0.01"), ("1", "-1.91"))
-  message = "{shaft_chart(tolerance, each(10, 0))}" catch NoSizesWillDo(e) { "{e}" }
+  message = "{shaft_order(tolerance, each(10, 0))}" catch NoSizesWillDo(e) { "{e}" }
   expect message
     == "no number of sizes would do, since the tolerances leave a step of {step} between them"
 }
@@ -85,10 +85,10 @@ test "sizes may be zero or negative, and aren't rounded" {
     """
 }
 
-fn thin_chart(total: Str) -> ShimChart { chart("[10, 10.16]", "{total} ± 0.05", "0.005", "0.01") }
+fn thin_order(total: Str) -> ShimChart { chart("[10, 10.16]", "{total} ± 0.05", "0.005", "0.01") }
 
 test "sizes are made as thick as they can be, if that makes them all real" {
-  thickened = thin_chart("10.15")
+  thickened = thin_order("10.15")
   expect "{thickened}" == """
     9.995 to 10.015: use [0.16, 0.18]
     10.015 to 10.085: use [0.09, 0.11]
@@ -100,12 +100,12 @@ test "sizes are made as thick as they can be, if that makes them all real" {
 }
 
 test "a shim that starts at zero isn't real, and centered sizes that are real stay" {
-  expect "{thin_chart("10.16")}" == """
+  expect "{thin_order("10.16")}" == """
     9.995 to 10.015: use [0.17, 0.19]
     10.015 to 10.085: use [0.1, 0.12]
     10.085 to 10.165: use [0.03, 0.05]
     """
-  expect "{thin_chart("10.17")}" == """
+  expect "{thin_order("10.17")}" == """
     9.995 to 10.045: use [0.15, 0.17]
     10.045 to 10.115: use [0.08, 0.1]
     10.115 to 10.165: use [0.01, 0.03]
@@ -113,9 +113,9 @@ test "a shim that starts at zero isn't real, and centered sizes that are real st
 }
 
 test "sizes stay centered if no real shims would do" {
-  expect "{thin_chart("10.131").rows.map(row => row.shim)}"
+  expect "{thin_order("10.131").rows.map(row => row.shim)}"
     == "[[0.141, 0.161], [0.071, 0.091], [0.001, 0.021]]"
-  expect "{thin_chart("10.13").rows.map(row => row.shim)}"
+  expect "{thin_order("10.13").rows.map(row => row.shim)}"
     == "[[0.11, 0.13], [0.04, 0.06], [-0.03, -0.01]]"
 }
 
@@ -147,12 +147,12 @@ test "bad input is refused before the sizes are counted" {
   expect chart("[0, 1]", "[5, 4]", "0", "-1", max_sizes) fails BadInput.reversed_target(_)
   expect chart("[0, 1]", "5", "-1", "-1", max_sizes) fails BadInput.negative_gauge_error(_)
 
-  message = "{shaft_chart("-0.01", max_sizes)}" catch BadInput(e) { "{e}" }
+  message = "{shaft_order("-0.01", max_sizes)}" catch BadInput(e) { "{e}" }
   expect message == "the shim tolerance -0.01 is negative"
 }
 
 test "thousands of sizes are charted, and each can be looked up" {
-  large = shaft_chart("0.04499", 16_500)
+  large = shaft_order("0.04499", 16_500)
   expect large.rows.size == 16_500
   for row in large.rows { expect large.fit(row.readings.end).shim == row.shim }
 }
@@ -166,7 +166,7 @@ test "accepting more than 100,000 sizes is accepting 100,000" {
     (165_000_000_000, 100_000),
     (Int.max_value(), 100_000),
   )
-  message = "{shaft_chart("0.044999999999", accepted)}" catch TooManySizes(e) { "{e}" }
+  message = "{shaft_order("0.044999999999", accepted)}" catch TooManySizes(e) { "{e}" }
   expect message == "the number of sizes needed is 165000000000, but the most accepted is {limit}"
 }
 
