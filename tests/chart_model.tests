@@ -12,7 +12,8 @@ fn fraction(twelfths: Int) -> Fraction {
   Fraction.from_ratio(twelfths, 12) else panic("12 isn't 0")
 }
 
-fn span(low: Int, width: Int) -> Span { Span { low: 4 * low, high: 4 * (low + width) } }
+// An input, which is given in thirds so that its ends are multiples of four twelfths.
+fn thirds(low: Int, width: Int) -> Span { Span { low: 4 * low, high: 4 * (low + width) } }
 
 fn Span.interval(self) -> Interval { Interval(fraction(@low), fraction(@high)) }
 
@@ -88,6 +89,28 @@ fn Model.sizes(self, tolerance: Int, count: Int) -> List<Span> {
   if thickest.all(shim => shim.is_real()) { thickest } else { centered }
 }
 
+// The model ends here. The rest asks the package for the same job's charts, and compares them.
+
+fn chart_from_stock(model: Model, stock: [Span]) -> ShimChart {
+  shims = stock.map(shim => shim.interval())
+  ShimChart.from_stock(
+    model.known.interval(),
+    model.target.interval(),
+    fraction(model.error),
+    shims,
+  )
+}
+
+fn chart_to_order(model: Model, tolerance: Int, max_sizes: Int) -> ShimChart {
+  ShimChart.to_order(
+    model.known.interval(),
+    model.target.interval(),
+    fraction(model.error),
+    fraction(tolerance),
+    max_sizes,
+  )
+}
+
 fn Model.expect_chart(self, chart: ShimChart, shims: [Span]) {
   rows = @rows(shims)
   expect chart.rows.map(row => (row.readings, row.shim))
@@ -108,15 +131,26 @@ fn Model.expect_chart(self, chart: ShimChart, shims: [Span]) {
 }
 
 test "every small stock is charted as the model says, with no shim to spare" {
-  model = Model { known: span(0, each(0..=3)), target: span(0, each(0..=3)), error: each(0, 4) }
-  (known, target, error) = (model.known.interval(), model.target.interval(), fraction(model.error))
-  shelf = [span(-1, 1), span(-2, 0), span(0, 0), span(0, 1), span(-3, 0), span(-1, 0), span(-2, 1)]
+  model = Model {
+    known: thirds(0, width: each(0..=3)),
+    target: thirds(0, width: each(0..=3)),
+    error: each(0, 4),
+  }
+
+  shelf = [
+    thirds(-1, width: 1),
+    thirds(-2, width: 0),
+    thirds(0, width: 0),
+    thirds(0, width: 1),
+    thirds(-3, width: 0),
+    thirds(-1, width: 0),
+    thirds(-2, width: 1),
+  ]
 
   stocks = List.filled_by(1 << shelf.size, mask => some_of(shelf, mask))
   enough = stocks.filter(stock => model.gaps(stock).is_empty())
   for stock in stocks + stocks.map(stock => stock.reversed()) {
-    shims = stock.map(shim => shim.interval())
-    chart = ShimChart.from_stock(known, target, error, shims) catch Gaps(e) {
+    chart = chart_from_stock(model, stock) catch Gaps(e) {
       expect not e.gaps.is_empty() and e.gaps == model.gaps(stock).map(gap => gap.interval())
       continue
     }
@@ -138,8 +172,11 @@ fn some_of(shims: [Span], mask: Int) -> List<Span> {
 }
 
 test "every small order is charted as the model says, with the first count of sizes that works" {
-  model = Model { known: span(-1, each(0..=6)), target: span(2, each(0..=7)), error: each(0, 4, 8) }
-  (known, target, error) = (model.known.interval(), model.target.interval(), fraction(model.error))
+  model = Model {
+    known: thirds(-1, width: each(0..=6)),
+    target: thirds(2, width: each(0..=7)),
+    error: each(0, 4, 8),
+  }
 
   for tolerance in [0, 4, 8] {
     // A positive step is at least 4, so none of these can need over 6 sizes.
@@ -147,48 +184,26 @@ test "every small order is charted as the model says, with the first count of si
       n => model.gaps(model.centered_sizes(tolerance, n)).is_empty()
     )
     count = needed else {
-      expect ShimChart.to_order(
-        known,
-        target,
-        error,
-        fraction(tolerance),
-        1000,
-      ) fails NoSizesWillDo { .. }
+      expect chart_to_order(model, tolerance, 1000) fails NoSizesWillDo { .. }
       continue
     }
 
-    chart = ShimChart.to_order(known, target, error, fraction(tolerance), count)
+    chart = chart_to_order(model, tolerance, count)
     model.expect_chart(chart, model.sizes(tolerance, count))
     expect chart.rows.size == count
-    expect ShimChart.to_order(
-      known,
-      target,
-      error,
-      fraction(tolerance),
-      count - 1,
-    ) fails TooManySizes { .. }
+    expect chart_to_order(model, tolerance, count - 1) fails TooManySizes { .. }
   }
 }
 
 test "every small order has only real shims, exactly if some real ones would do" {
   model = Model {
-    known: span(0, each(0..=4)),
-    target: span(each(-1..=2), each(0..=5)),
+    known: thirds(0, width: each(0..=4)),
+    target: thirds(each(-1..=2), width: each(0..=5)),
     error: each(0, 4),
   }
 
-  (known, target, error) = (model.known.interval(), model.target.interval(), fraction(model.error))
-
   for tolerance in [0, 4] {
-    chart = ShimChart.to_order(
-      known,
-      target,
-      error,
-      fraction(tolerance),
-      10,
-    ) catch NoSizesWillDo(_) {
-      continue
-    }
+    chart = chart_to_order(model, tolerance, 10) catch NoSizesWillDo(_) { continue }
 
     // A shim that's thicker than these is over the target with any stack.
     all_real =
