@@ -11,6 +11,7 @@ pub module
 
 import ./model/ends
 import ./model/rational
+import ./model/shims
 import ./src/assembly
 import ./src/chart
 import ./src/cover
@@ -19,9 +20,6 @@ import ./src/fixed
 import ./src/fraction
 import ./src/interval
 import ./src/sizes
-import ./model/shims
-
-pub type Job = shims.Job
 
 pub type Fraction = fraction.Fraction
 pub type NotAFraction = fraction.NotAFraction
@@ -43,9 +41,11 @@ pub type NoSizesWillDo = sizes.NoSizesWillDo
 pub type TooManySizes = sizes.TooManySizes
 pub type OutsideChart = chart.OutsideChart
 
-// What `value()` returns, for use in claims.
+// These are for use in claims. A fraction's `value()` is a Rational, and an interval's is its Ends.
+// A chart's `job()` is a Job, which has its known interval, target and gauge error.
 pub type Rational = rational.Rational
 pub type Ends = ends.Ends
+pub type Job = shims.Job
 
 // What each kind of solution holds. Either can be used as an Interval. Giving one an interval that
 // runs the other way panics, and `of` returns none for it. A `where` on Solution itself wouldn't
@@ -123,17 +123,14 @@ pub fn Solution.interval(self) -> Interval {
   }
 }
 
-// Whether it's called an allowance just if its start is no more than its end.
+// Whether it's called an allowance just if its start is no more than its end. The types that a
+// solution holds make this true of every one, as `every_solution_is_named_rightly` proves.
 pub spec fn Solution.is_named_rightly(self) -> Bool {
-  match self {
-    :allowance(range) => range.start.value().is_at_most(range.end.value())
-    :adjustment(range) => not range.start.value().is_at_most(range.end.value())
-  }
+  (self is :adjustment(_)) == not @interval().value().is_forward()
 }
 
 // Solves known + x = target. There's always exactly one answer.
 pub fn solve_sum(known: Interval, target: Interval) -> Solution {
-  claim result.is_named_rightly()
   claim known.value().add(result.interval().value()) == target.value() by {
     rational.add_cancels(target.start.value(), known.start.value())
     rational.add_cancels(target.end.value(), known.end.value())
@@ -146,7 +143,6 @@ pub fn solve_sum(known: Interval, target: Interval) -> Solution {
 // or none. Otherwise there's exactly one.
 pub fn solve_product(known: Interval, target: Interval) -> Solution fails TouchesZero {
   claim succeeds == known.value().avoids_zero()
-  claim if succeeds { result.is_named_rightly() }
   claim if succeeds {
     known.value().mul(result.interval().value()) == target.value()
   } by {

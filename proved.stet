@@ -67,7 +67,7 @@ fn is_same(a: Interval, b: Interval) -> Bool {
 
 // Wherever a solution came from, it's called an adjustment exactly if its ends are reversed.
 pub proof fn every_solution_is_named_rightly(solution: Solution) {
-  claim (solution is :adjustment(_)) == not solution.interval().value().is_forward()
+  claim solution.is_named_rightly()
 }
 
 // A solution that's put back is `==` to the target, and no other interval's sum is.
