@@ -152,5 +152,6 @@ pub proof fn a_real_size_has_a_real_shim(size: Rational, tolerance: Rational) {
   require tolerance.sign() >= 0, is_real_size(size, tolerance)
   claim shims.is_real(ends.around(size, tolerance))
 
+  // Naming a common denominator lets the prover find the ends' signs in whole numbers.
   prove scale.common([size, tolerance]) > 0
 }

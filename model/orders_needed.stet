@@ -118,6 +118,7 @@ proof fn allowed_shims_run_forward(order: Order, shim: Ends) {
   require order.is_valid(), order.allows(shim)
   claim shim.is_forward()
 
+  // Naming a common denominator lets the prover compare the ends as whole numbers.
   prove order.scale_with([shim.start]) > 0
 }
 
@@ -125,6 +126,7 @@ proof fn first_mark_is_a_reading(order: Order) {
   require order.is_valid()
   claim order.job.readings().has(order.first_mark())
 
+  // Naming a common denominator lets the prover compare the readings as whole numbers.
   prove order.scale_with([]) > 0
 }
 

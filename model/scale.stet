@@ -29,6 +29,8 @@ proof fn multiples_clear(number: Rational, scale: Int, times: Int) {
   scales_to(number, scale * times, scaled(number, scale) * times)
 }
 
+// Returns a common denominator. The lemmas below that have an `about` apply by themselves once a
+// proof has mentioned it, which is the only purpose of a step like `prove common(…) > 0`.
 pub spec fn common(numbers: [Rational]) -> Int {
   opaque
 
@@ -62,6 +64,8 @@ pub proof fn scaled_sum(a: Rational, b: Rational, scale: Int) {
     (x, y) = (scaled(a, scale), scaled(b, scale))
     is_its_ratio(a, scale)
     rational.arithmetic_of_ratios(x, scale, y, scale)
+
+    // That gives the sum over the square of the scale, and one factor of the scale cancels.
     rational.equal_ratios(x * scale + y * scale, scale * scale, x + y, scale)
     scales_to(a.add(b), scale, x + y)
   }
@@ -93,8 +97,6 @@ pub proof fn scaled_sign(a: Rational, scale: Int) {
   claim if clears(scale, a) {
     (a.sign() < 0) == (scaled(a, scale) < 0) and (a.sign() > 0) == (scaled(a, scale) > 0)
   }
-
-  unfold clears(scale, a)
 }
 
 pub proof fn scaled_multiple(a: Rational, count: Int, scale: Int) {
@@ -105,7 +107,6 @@ pub proof fn scaled_multiple(a: Rational, count: Int, scale: Int) {
   }
 
   if clears(scale, a) {
-    is_its_ratio(a, scale)
     scales_to(a.mul(rational.whole(count)), scale, scaled(a, scale) * count)
   }
 }

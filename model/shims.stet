@@ -62,6 +62,7 @@ pub spec fn Job.reach(self, shim: Ends) -> Ends {
 
   claim if @is_valid() { @readings().includes(result) }
 
+  // Naming a common denominator lets the prover compare these ends as whole numbers.
   prove @scale_with(shim, shim.start) > 0
 
   (low, high) = (@target.start.add(shim.start.neg()), @target.end.add(shim.end.neg()))
@@ -97,6 +98,7 @@ pub proof fn readings_run_forward(job: Job) {
   require job.is_valid()
   claim job.readings().is_forward()
 
+  // Naming a common denominator lets the prover compare the ends as whole numbers.
   prove job.scale_with(job.known, job.gauge_error) > 0
 }
 
@@ -107,6 +109,7 @@ pub proof fn reach_by_extremes(job: Job, shim: Ends, reading: Rational) {
   claim job.reach(shim).has(reading)
     == (job.readings().has(reading) and job.target.includes(job.stacks_at(reading).add(shim)))
 
+  // Naming a common denominator lets the prover work both claims out in whole numbers.
   prove job.scale_with(shim, reading) > 0
 }
 

@@ -2,10 +2,8 @@
 
 part chart_proofs
 
-import ../model/covers
 import ../model/ends { Ends }
 import ../model/orders { Order }
-import ../model/rational { Rational }
 import ../model/shims { Job }
 import ./assembly { Assembly, BadInput, job_of }
 import ./cover { Gaps }

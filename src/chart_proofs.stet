@@ -3,7 +3,6 @@
 part of chart
 
 import ../model/covers
-import ../model/ends { Ends }
 import ../model/orders { Order }
 import ../model/rational { Rational }
 import ../model/shims
@@ -50,8 +49,6 @@ proof fn ShimChart.takes_the_longest_pieces(self, stock: [Interval]) {
   } by {
     shims.no_fewer_would_do(@job(), values(stock), pieces_of(@rows), values(others))
   }
-
-  unfold @is_fewest_of(stock)
 }
 
 proof fn ShimChart.uses_every_size(self, order: Order, ordered: List<Interval>) {

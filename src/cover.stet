@@ -4,7 +4,6 @@ part cover_proofs
 
 import ../model/covers { covers }
 import ../model/ends { Ends }
-import ../model/rational { Rational }
 import ./fraction { Fraction }
 import ./interval { Interval, values }
 

@@ -91,8 +91,10 @@ fn round(number: Fraction, places: Places, direction: Round) -> Fixed {
     rational.order_of_ratios(top, bottom, units.value() - 1, scale)
     rational.order_of_ratios(units.value() + 1, scale, top, bottom)
 
-    // The direction says which side of the decimal it's on: below for one, and above for the other.
+    // If it was rounded up, it's at most the decimal.
     rational.order_of_ratios(top, bottom, units.value(), scale)
+
+    // If it was rounded down, it's at least the decimal.
     rational.order_of_ratios(units.value(), scale, top, bottom)
   }
 

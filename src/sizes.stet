@@ -133,7 +133,10 @@ fn smallest_size(nominal: Interval, spread: Fraction, tolerance: Fraction) -> Fr
   }
 
   centered = half(nominal.start.add(nominal.end).sub(spread))
+
+  // Naming a common denominator lets the prover bound the centered size in whole numbers.
   prove scale.common([centered.value(), exact.start, exact.end, spread.value()]) > 0
+
   if makes_real_shim(centered, tolerance) { return centered }
 
   // Any thicker, and no size would suit the highest stack.
