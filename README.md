@@ -1,5 +1,7 @@
 # kaucher
-A Stet package of intervals whose ends may be reversed, for working out how much tolerance is left for the last part. The ends are exact fractions of any size.
+This Stet package works out how much tolerance is left for the last part of an assembly. You give it the parts that you know and the total that you need. It tells you how far the last part may vary, or else how far it must be adjustable. It can also round that answer for a drawing, and chart the shims that provide an adjustment.
+
+It works with Kaucher intervals, whose ends are exact fractions of any size and may be reversed.
 
 - `[19.8, 20.2]` runs forward. It's a quantity that **varies** freely in that range.
 - `[20.2, 19.8]` is reversed. It's a quantity that can be **adjusted** to any value in that range.
@@ -7,7 +9,15 @@ A Stet package of intervals whose ends may be reversed, for working out how much
 Say that your parts add up to 30 ± 0.3, and the total has to be 50 ± 0.5. Ordinary interval subtraction gives 20 ± 0.8 for the last part, which would make the total 50 ± 1.1. Solving gives 20 ± 0.2, which makes it exactly 50 ± 0.5.
 
 ## Using it
-Add the package to your project with `stet add PATH/TO/THIS/FOLDER local/kaucher`.
+Make a project, and add this package to it.
+
+```sh
+stet new spacer tool empty
+cd spacer
+stet add PATH/TO/THIS/FOLDER local/kaucher
+```
+
+Replace src/main.stet with this program, and run it with `stet run src/main.stet`. The comments show what it prints.
 
 ```stet
 import local/kaucher { Interval, solve_product, solve_sum }
@@ -23,7 +33,7 @@ fn main() {
   match shim {
     :allowance(range) => Console.print("make it within {range}")
     :adjustment(range) => Console.print("shim from {range.low()} to {range.high()}")
-  }
+  }  // shim from 19.8 to 20.2
 
   Console.print("{shim.interval()}")  // [20.2, 19.8]
   Console.print("{known.add(shim.interval())}")  // [49.9, 50.1]
@@ -110,10 +120,10 @@ The real stack is within the known interval, and within the gauge's error of its
 
 | Call | What it does |
 |-|-|
-| `ShimChart.from_stock(known, target, gauge_error, stock)` | Charts the fewest shims from a list, of any length and in any order, that suit all possible readings. Each row takes, of the shims that suit its start, the one that suits the highest reading, and ends there. A tie goes to the earliest in the list. |
-| `ShimChart.to_order(known, target, gauge_error, shim_tolerance, max_sizes)` | Chooses the fewest sizes, each made to ± `shim_tolerance`, and charts them by the same rule. They step by the target's width less twice the tolerance and twice the error, and are centered on the middle of the sum's solution, unless they have to be thicker to be real. **An order has at most 100,000 sizes,** so a larger `max_sizes` counts as 100,000. |
-| `chart.rows` | Lists each row's `readings` and `shim`, lowest first. |
-| `chart.fit(reading)` | Gives that row's `shim`, and exactly the `totals` that can result. A reading on the border of two rows belongs to the earlier. |
+| `ShimChart.from_stock(known, target, gauge_error, stock)` | This charts the fewest shims from a list, of any length and in any order, that suit all possible readings. Each row takes, of the shims that suit its start, the one that suits the highest reading, and ends there. A tie goes to the earliest in the list. |
+| `ShimChart.to_order(known, target, gauge_error, shim_tolerance, max_sizes)` | This chooses the fewest sizes, each made to ± `shim_tolerance`, and charts them by the same rule. They step by the target's width less twice the tolerance and twice the error, and are centered on the middle of the sum's solution, unless they have to be thicker to be real. **An order has at most 100,000 sizes,** so a larger `max_sizes` counts as 100,000. |
+| `chart.rows` | This lists each row's `readings` and `shim`, lowest first. |
+| `chart.fit(reading)` | This gives that row's `shim`, and exactly the `totals` that can result. A reading on the border of two rows belongs to the earlier. |
 
 If the centered sizes aren't all real, `to_order` makes them all thicker by the same amount, the most that leaves every possible reading a shim that suits it. If they still aren't all real, it charts the centered ones. **So if an order has a shim that isn't real, no real shims of that tolerance would do.**
 
@@ -132,16 +142,16 @@ Each failure prints in plain words, and you can catch one kind by its type, as i
 ### Intervals
 | Call | What it does |
 |-|-|
-| `Interval.parse(text)` | Reads `[9.9, 10.1]`, `[10.1, 9.9]`, `10 ± 0.1`, `10 +/- 1/8` or `10`, or fails with `NotAnInterval`. |
-| `Interval(start, end)`, `Interval.point(value)`, `Interval.around(center, radius)` | Make one from fractions. `Interval.from_ints(start, end)` takes Ints. |
-| `start`, `end`, `low()`, `high()`, `is_reversed()` | Give its ends and its direction. |
-| `width()` | Is end - start, so it's negative for an adjustment. |
-| `flip()`, `forward()` | Swap the ends, or put the smaller one first. |
-| `touches(number)` | Says whether a number is at or between the ends, whichever way they run. |
-| `includes(inner)` | Says whether `inner` starts no earlier and ends no later. |
-| `meet(other)`, `join(other)` | Give the largest interval inside both, and the smallest around both. `[1, 2]` and `[5, 6]` meet in `[5, 2]`. |
-| `add`, `sub`, `mul`, `div`, `neg`, `Interval.sum(parts)` | Are Kaucher's arithmetic, which on forward intervals is the ordinary kind. So `sub` and `div` widen. |
-| `opposite()`, `inverse()` | Give the interval that undoes an addition, or a multiplication. `inverse` and `div` fail with `TouchesZero`. |
+| `Interval.parse(text)` | This reads `[9.9, 10.1]`, `[10.1, 9.9]`, `10 ± 0.1`, `10 +/- 1/8` or `10`, or fails with `NotAnInterval`. |
+| `Interval(start, end)`, `Interval.point(value)`, `Interval.around(center, radius)` | These make one from fractions. `Interval.from_ints(start, end)` takes Ints. |
+| `start`, `end`, `low()`, `high()`, `is_reversed()` | These give its ends and its direction. |
+| `width()` | This is end - start, so it's negative for an adjustment. |
+| `flip()`, `forward()` | These swap the ends, or put the smaller one first. |
+| `touches(number)` | This says whether a number is at or between the ends, whichever way they run. |
+| `includes(inner)` | This says whether `inner` starts no earlier and ends no later. |
+| `meet(other)`, `join(other)` | These give the largest interval inside both, and the smallest around both. `[1, 2]` and `[5, 6]` meet in `[5, 2]`. |
+| `add`, `sub`, `mul`, `div`, `neg`, `Interval.sum(parts)` | These are Kaucher's arithmetic, which on forward intervals is the ordinary kind. So `sub` and `div` widen. |
+| `opposite()`, `inverse()` | These give the interval that undoes an addition, or a multiplication. `inverse` and `div` fail with `TouchesZero`. |
 
 **Don't write a comma inside a number.** A comma in brackets always separates the ends, so `[1,000]` is read as the adjustment `[1, 0]`, and `[12,5]` as `[12, 5]`.
 
@@ -155,52 +165,49 @@ No number is too large, but two things are slow with very long ones. The times d
 
 **If you read a stranger's text, limit its length first.** `Interval.parse` and `Fraction.parse` accept any length.
 
-## What's proved
-These hold for numbers of every size. They're about the numbers that a call is given and returns. That text is read and printed as the right numbers is only tested. It isn't proved that a call returns: it might panic, or run out of memory. The claims are beside the code and in proved.stet, and model/ defines the mathematics that they're stated in.
+## What you can rely on
+These four promises are proved, for numbers of every size. The second and third are for a known part and a target that both run forward.
 
-For fractions, intervals and solutions:
-- Arithmetic and comparison of fractions are exact.
-- Every fraction is in lowest terms, so two fractions, or two intervals, are `==` exactly if their values are the same.
-- `Interval.sum` adds up the starts and the ends of all its parts, however many there are. If each part runs forward and measures within its own tolerance, the stack measures within their sum.
-- `neg` negates and swaps the ends, which keeps the direction and the width, and `sub` adds that. `width` is end - start, and is negative for just the reversed intervals.
-- `from_ints`, `point`, `around`, `low`, `high`, `flip`, `forward` and `touches` do what the table above says.
-- Every interval and its opposite add up to zero, so any addition can be undone.
-- Putting a solution back into its sum or product gives an interval that's `==` to the target, and putting in any other interval doesn't.
-- Every solution is an adjustment if its ends are reversed, and otherwise an allowance. The solvers and `from_interval` are proved to name theirs so, and `from_interval` keeps the interval that it's given. One that you wrap or edit yourself is checked as you do it.
-- A last part keeps the sum or product within its target exactly if the solution's interval `includes` that part. An allowance includes any fixed part within its range. An adjustment includes no fixed part, but only an adjustable one whose settings span its range.
-- If the known part and the target run forward, then for any value of the known part between its ends, every value of an allowance meets the target, and so does some setting of an adjustment. If a stack has an adjustable part, you have to set it to bring the stack between the ends of its sum.
-- If both run forward, an adjustment also asks for no more range than is needed. Take any setting that suits the smallest known part, and any that suits the largest: they differ, and all of the adjustment lies between them.
-- `div`, `inverse` and `solve_product` fail if the divisor touches zero, and never otherwise.
-- `mul` agrees with Lakeyev's formula for Kaucher's product.
-- `includes` is an order, and flipping both intervals swaps which includes the other. A meet is the largest interval inside both, and a join is the smallest around both.
-- Only text that starts with a bracket can be read as a reversed interval, so `10 ± -0.1` can't become an adjustment.
+1. **The answer is exact.** If you put a solution back into its sum or product, you get your target. No other interval gives it.
+2. **A part within its allowance always fits,** wherever the known part is between its ends.
+3. **An adjustment always has a setting that fits,** and asks for no more range than you need.
+4. **The shim that a chart gives keeps the assembly within its target,** however the gauge and the shim err within their limits.
 
-For the two limits that `for_drawing` works out:
-- Each has the places that you asked for, and is less than one unit in its last place from the exact end. An end that already fits keeps its value, and the first number is never above the second.
-- For an allowance, they're the widest limits with that many places that stay within it. So a part between them meets the target whenever the exact allowance promises that.
-- For an adjustment, they're the narrowest limits with that many places that take in all of its settings.
-- It fails with `BadPlaces` exactly if the places aren't from 0 to 100. Otherwise it fails just for an allowance that has no number with that many places.
+If your stack has an adjustable part of its own, you have to set that part to bring the stack between the ends of its sum.
 
-For shim charts, with "suits" as it's defined above and in model/shims.stet:
-- A chart's rows run from the lowest possible reading to the highest, each starting where the last ended. `fit` refuses just the readings outside them, and otherwise gives the shim of the first row that has the reading.
-- If you fit that shim, the assembly is within the `totals`, and those are within the target, however the gauge and the shim err within their limits. Both ends of the totals can really happen.
-- `from_stock` and `to_order` fail with `BadInput` exactly if an interval is reversed, or the error or the tolerance is negative.
-- Otherwise, `from_stock` gives a chart exactly if every possible reading has a shim in the stock that suits it. The chart's shims are from the stock, and no fewer of them would do.
-- `to_order`'s shims have your tolerance, there are no more than you accept and never more than 100,000, and no fewer of that tolerance would do, whatever their sizes. It never says that no number would do if some would.
-- If any real shims of your tolerance would do, however many, then a chart from `to_order` has only real shims.
-- If it fails with `TooManySizes`, then the limit that it names is the lower of yours and 100,000, `needed` is more than that, and no fewer would do. Calling it again with that many gives a chart with that many rows, unless they're over 100,000, when it fails with the same `needed`.
+The proofs are about the numbers that a call is given and returns. **Reading and printing those numbers is only tested.** It also isn't proved that a call returns, so it might panic or run out of memory.
 
-Making a chart uses Stet's sort, whose order isn't proved here, but is checked on every call.
+### What else is proved
+**Solutions.** A last part keeps the sum or product within its target exactly if the solution's interval `includes` that part. An allowance includes any fixed part within its range. An adjustment includes no fixed part, but only an adjustable one whose settings span its range.
 
-The proofs rely on the claims of Stet's `big` for arithmetic on whole numbers. Its gcd isn't proved, so this package has its own, in src/euclid.stet, which is proved to end and to give the greatest divisor.
+Every solution is called an adjustment if its ends are reversed, and an allowance otherwise. If you wrap or edit one yourself, that's checked as you do it. `from_interval` keeps the interval that you give it.
 
-**Only tested:**
-- The rest of reading and printing: which text is accepted, the value that it's read as, and that printed text reads back the same. Reading is tried on every short text made of a few digits and marks.
-- The words that a solution or a failure prints as, and the divisor or text that a failure names.
-- That a drawing's text spells its two numbers, lower first and with all their places, and has the solution's own words. The text is read back for generated solutions, at 0 to 100 places.
-- That calls don't panic. They're tried on generated fractions, and on some with thousands of digits.
-- That sums and products of thousands of parts don't stall.
-- Which of several equally short charts you get, including ties, the spacing and centering of sizes, and when and how far they're thickened. Also the list of gaps, the other numbers in a chart's failures, and how charts and those failures print.
-- That stocks and orders of 100,000 shims don't stall.
+**Drawings.** Rounding never lets in a part that the exact allowance doesn't, and never leaves out a setting of an adjustment. The two limits are the closest safe numbers with the places that you asked for, and the first is never above the second. Each moves by less than one unit in its last place, and an end that already fits doesn't move. A drawing is refused exactly if the places aren't from 0 to 100, or an allowance has no number with that many.
 
-Products and solutions are also compared with a brute-force search over small intervals, charts with a slow model that tries every reading on a grid, and the gcd with `big`'s.
+**Charts.** The rows run from the lowest possible reading to the highest, and each starts where the last ended. `fit` refuses just the readings outside them, and otherwise gives the shim of the first row that has the reading. The assembly is then within the `totals`, which are within the target, and both ends of them can really happen. You get `BadInput` exactly if an interval is reversed, or the error or the tolerance is negative.
+
+**Shims from stock.** With good input, you get a chart exactly if every possible reading has a shim in the stock that suits it. The chart uses only your stock, and no fewer of those shims would do.
+
+**Shims to order.** The shims have your tolerance, and no fewer with that tolerance would do, whatever their sizes. If any real shims of that tolerance would do, however many, then the chart has only real ones. You're never told that no number of sizes would do when some would.
+
+An order never has more sizes than you accept, or more than 100,000. `TooManySizes` names the lower of those limits, and gives the number needed, which is above it. No fewer would do, and accepting that many gets you a chart with that many rows. If the number is over 100,000, you're refused again with the same number.
+
+**Arithmetic.** Fractions are calculated and compared exactly. They're kept in lowest terms, so two fractions or two intervals are `==` exactly if their values are the same.
+
+Any addition can be undone, since an interval and its opposite add up to zero. `Interval.sum` counts every part, so if each runs forward and measures within its tolerance, the stack measures within the sum. `mul` agrees with Lakeyev's formula for Kaucher's product. `div`, `inverse` and `solve_product` fail if the divisor touches zero, and never otherwise.
+
+**Intervals.** `from_ints`, `point`, `around`, `low`, `high`, `width`, `flip`, `forward`, `touches`, `includes`, `meet` and `join` do what the table above says. Inclusion is an order, which turns around if you flip both intervals. `neg` negates and swaps the ends, which keeps the direction and the width, and `sub` adds that negation. Only text that starts with a bracket can be read as a reversed interval, so `10 ± -0.1` can't become an adjustment.
+
+### What's only tested
+- **Reading and printing.** Tests check which text is accepted, what value it's read as, and that printed text reads back the same. They try every short text made of a few digits and marks.
+- **Words and details.** Tests check how solutions, charts and failures print. They also check the divisor or text that a failure names, the list of gaps, and the other numbers in a chart's failures.
+- **A drawing's text.** Tests read it back for generated solutions, at 0 to 100 places. They check that it has the solution's own words, and spells both numbers in full, with the lower first.
+- **Which of several equally short charts you get.** Tests check how ties are broken, how sizes are spaced and centered, and when and how far they're thickened.
+- **Panics and stalls.** Calls are tried on generated fractions, and on some with thousands of digits. Sums and products are tried with thousands of parts, and stocks and orders with 100,000 shims.
+
+The tests also compare products and solutions with a brute-force search over small intervals, and charts with a slow model that tries every reading on a grid.
+
+### What the proofs rest on
+The claims are beside the code and in proved.stet. The folder model/ defines the mathematics that they're stated in, including "suits" in model/shims.stet. To check them, run `stet prove`, and to run the tests, run `stet test`.
+
+The proofs rely on the claims of Stet's `big` for arithmetic on whole numbers. Its gcd isn't proved, so this package has its own in src/euclid.stet. That one is proved to end and to give the greatest divisor, and is tested against `big`'s. Making a chart uses Stet's sort, whose order isn't proved here, but is checked on every call.
