@@ -20,7 +20,7 @@ pub proof fn one_number_is_needed(order: Order, needed: Int, other: Int) {
   claim if order.needs(needed) and order.needs(other) { needed == other }
 
   needed_is_the_least(order, needed, other)
-  needed_is_the_least(order, other, needed)
+  needed_is_the_least(order, other, needed)  // So each is at most the other.
 }
 
 proof fn more_sizes_span_too(nominal: Ends, step: Rational, count: Int, more: Int) {
@@ -183,7 +183,6 @@ pub proof fn real_shims_need_room(order: Order, stock: [Ends]) {
   if stock.find_where(shim => job.suits(shim, highest)) is some(at) {
     allowed_shims_run_forward(order, stock[at])
     factor = order.scale_with([stock[at].start])
-    scaled_step_and_nominal(order, factor)
     scaled_reach(order, stock[at], factor)
   }
 }

@@ -191,7 +191,7 @@ fn ShimChart.find_row(self, reading: Fraction) -> Size {
 
   var low: Size = 0, high = @rows.size
   while low < high {
-    invariant low <= high <= @rows.size
+    // The rows before `low` end below the reading, and those from `high` on don't.
     invariant low == 0 or not reading.value().is_at_most(pieces[low - 1].end)
     invariant high == @rows.size or reading.value().is_at_most(pieces[high].end)
 

@@ -73,6 +73,8 @@ fn candidates_by_start(reaches: [Interval]) -> List<Candidate> {
   var candidates = List<Candidate>()
   for position, reach in reaches {
     invariant every candidate in candidates { candidate.matches(reaches) }
+
+    // No shim that suits a reading has been skipped.
     invariant has_all_of(candidates, reaches[..position])
 
     if not reach.is_reversed() { candidates.push(Candidate { reach, position }) }

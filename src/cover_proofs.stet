@@ -74,7 +74,6 @@ proof fn a_jump_leaves_a_gap(readings: Ends, candidates: [Candidate], at: Int, l
 
   if not limit.is_at_most(reached) {
     missed = rational.between(reached, limit)
-    prove readings.has(missed)
     prove every i, candidate in candidates { not candidate.reach.value().has(missed) } by {
       cases i < at
     }
