@@ -152,7 +152,8 @@ fn makes_real_shim(size: Fraction, tolerance: Fraction) -> Bool {
 }
 
 // Returns `count` sizes that are a step apart, largest first.
-fn space_out(largest: Fraction, step: Fraction, count: Size) -> List<Fraction> {
+fn space_out(largest: Fraction, step: Fraction, count: Int) -> List<Fraction> {
+  proved require count >= 1
   claim result.size == count
   claim every i, size in result {
     size.value() == orders.size_at(largest.value(), step.value(), i)
