@@ -72,6 +72,7 @@ fn candidates_by_start(reaches: [Interval]) -> List<Candidate> {
 
   var candidates = List<Candidate>()
   for position, reach in reaches {
+    // Each candidate so far stands for a shim in the stock.
     invariant every candidate in candidates { candidate.matches(reaches) }
 
     // No shim that suits a reading has been skipped.
